@@ -1,0 +1,19 @@
+# Notes
+
+## Open questions about the spec
+- **What does "fits" count?** Taken to be the group on one line, and whatever has to follow it on
+  that line, such as a closing bracket. Later groups on the line may be flat or broken, whichever
+  lets it fit.
+- **What does a newline inside text mean?** Taken to be part of the text, as in a multi-line string
+  literal. It's printed as it is, with no indentation after it, and the groups around it break.
+
+## Rules that must always hold
+1. Changing the width changes only whitespace and conditional text. None of my text is lost,
+   repeated or moved.
+2. A group stays on one line if it fits, and breaks otherwise. Its conditional text follows that
+   choice.
+3. Adding or removing annotations never changes the layout.
+4. My annotations come out properly nested, around the text that I gave them.
+5. Regrouping a concatenation never changes the result.
+6. A decision looks no further than the end of the current line.
+7. A long or deeply nested document prints without overflowing the stack.
