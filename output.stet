@@ -1,0 +1,16 @@
+// The ways to print a document.
+
+part of pretty
+
+// Returns the document as plain text, with no newline added at the end.
+pub fn Doc.render(self) -> Text {
+  var out = "", events = printer.Printer.new(@tree.value)
+  while events.next() is some(event) {
+    match event {
+      :text(content) => out.add(content)
+      :new_line => out.push('\n')
+    }
+  }
+
+  out
+}

@@ -1,0 +1,33 @@
+// How a document is stored, and the walk that turns it into a stream of tokens.
+
+pub type Line = hard | verbatim
+
+pub type Tree<A: Owned> = text(Text) | line(Line) | sequence(List<Frozen<Tree<A>>>)
+
+// Sequences leave no token of their own, so nothing after the walk can tell how they were grouped.
+pub type Token = text(Str) | line(Line)
+
+// The walk keeps its own stack, since a document can be deeper than the call stack allows.
+pub type Walk<A: Owned> { steps: List<Step<A>> }
+
+type Step<A: Owned> = visit(read Tree<A>) | visit_all([Frozen<Tree<A>>])
+
+pub fn Walk.new(tree: Tree<A>) -> Walk<A> { Walk { steps: [:visit(tree)] } }
+
+pub fn Walk.next(edit self) -> Token? {
+  while @steps.pop() is some(step) {
+    match step {
+      :visit_all(trees) => {
+        if trees.size > 1 { @steps.push(:visit_all(trees[1..])) }
+        if trees.size > 0 { @steps.push(:visit(trees[0].value)) }
+      }
+      :visit(tree) => match tree {
+        :text(text) => return :text(text)
+        :line(line) => return :line(line)
+        :sequence(trees) => @steps.push(:visit_all(trees))
+      }
+    }
+  }
+
+  none
+}
