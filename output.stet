@@ -8,7 +8,10 @@ pub fn Doc.render(self) -> Text {
   while events.next() is some(event) {
     match event {
       :text(content) => out.add(content)
-      :new_line => out.push('\n')
+      :new_line(indent) => {
+        out.push('\n')
+        for _ in 0..indent { out.push(' ') }
+      }
     }
   }
 

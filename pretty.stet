@@ -35,3 +35,11 @@ pub fn hard_line<A: Owned>() -> Doc<A> { Doc.of(:line(:hard)) }
 pub fn concat<A: Owned>(parts: [Doc<A>]) -> Doc<A> {
   Doc.of(:sequence(parts.map(part => part.tree)))
 }
+
+// Indents the lines that start inside `doc` by `spaces` more. A negative number indents them less.
+pub fn nest<A: Owned>(spaces: Int, doc: Doc<A>) -> Doc<A> {
+  Doc.of(:indented(:by(spaces), doc.tree))
+}
+
+// Indents the lines that start inside `doc` to the column where it begins.
+pub fn align<A: Owned>(doc: Doc<A>) -> Doc<A> { Doc.of(:indented(:to_column, doc.tree)) }

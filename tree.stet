@@ -1,22 +1,28 @@
 // How a document is stored, and the walk that turns it into a stream of tokens.
 
 pub type Line = hard | verbatim
+pub type Indent = by(Int) | to_column
 
-pub type Tree<A: Owned> = text(Text) | line(Line) | sequence(List<Frozen<Tree<A>>>)
+pub type Tree<A: Owned> =
+  | text(Text)
+  | line(Line)
+  | sequence(List<Frozen<Tree<A>>>)
+  | indented(Indent, Frozen<Tree<A>>)
 
 // Sequences leave no token of their own, so nothing after the walk can tell how they were grouped.
-pub type Token = text(Str) | line(Line)
+pub type Token = text(Str) | line(Line) | indent(Indent) | end_indent
 
 // The walk keeps its own stack, since a document can be deeper than the call stack allows.
 pub type Walk<A: Owned> { steps: List<Step<A>> }
 
-type Step<A: Owned> = visit(read Tree<A>) | visit_all([Frozen<Tree<A>>])
+type Step<A: Owned> = visit(read Tree<A>) | visit_all([Frozen<Tree<A>>]) | emit(Token)
 
 pub fn Walk.new(tree: Tree<A>) -> Walk<A> { Walk { steps: [:visit(tree)] } }
 
 pub fn Walk.next(edit self) -> Token? {
   while @steps.pop() is some(step) {
     match step {
+      :emit(token) => return token
       :visit_all(trees) => {
         if trees.size > 1 { @steps.push(:visit_all(trees[1..])) }
         if trees.size > 0 { @steps.push(:visit(trees[0].value)) }
@@ -25,6 +31,11 @@ pub fn Walk.next(edit self) -> Token? {
         :text(text) => return :text(text)
         :line(line) => return :line(line)
         :sequence(trees) => @steps.push(:visit_all(trees))
+        :indented(indent, inner) => {
+          @steps.push(:emit(:end_indent))
+          @steps.push(:visit(inner.value))
+          return :indent(indent)
+        }
       }
     }
   }
