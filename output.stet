@@ -3,8 +3,8 @@
 part of pretty
 
 // Returns the document as plain text, with no newline added at the end.
-pub fn Doc.render(self) -> Text {
-  var out = "", events = printer.Printer.new(@tree.value)
+pub fn Doc.render(self, width: Int) -> Text {
+  var out = "", events = printer.Printer.new(@tree.value, width)
   while events.next() is some(event) {
     match event {
       :text(content) => out.add(content)

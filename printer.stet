@@ -1,7 +1,7 @@
 // Turns a document's tokens into the events of one layout.
 
-import unicode
-import ./tree { Tree, Walk }
+import ./lookahead { Lookahead, Measured }
+import ./tree { Tree }
 
 pub type Event =
   // Text to print, which is never empty and has no newline.
@@ -9,35 +9,58 @@ pub type Event =
   // The end of a line, and the indentation of the next one.
   | new_line(Int)
 
-pub type Printer<A: Owned> {
-  walk: Walk<A>,
+pub type Printer<A: Owned> { tokens: Lookahead<A>, width: Int, cursor: Cursor = Cursor {} }
+
+type Cursor {
   column: Int = 0,
   // This may be negative, so that nesting by -2 and then by 2 leaves it as it was.
   indent: Int = 0,
   outer_indents: List<Int> = [],
+  // How many flat groups are around the next token.
+  flat_depth: Int = 0,
 }
 
-pub fn Printer.new(tree: Tree<A>) -> Printer<A> { Printer { walk: Walk.new(tree) } }
+pub fn Printer.new(tree: Tree<A>, width: Int) -> Printer<A> {
+  Printer { tokens: Lookahead.new(tree), width }
+}
 
 pub fn Printer.next(edit self) -> Event? {
   loop {
-    match try @walk.next() {
-      :text(text) => if not text.is_empty() {
-        @column += unicode.display_width(text)
-        return :text(text)
-      }
-      :line(line) => {
-        @column = if line is :verbatim { 0 } else { max(@indent, 0) }
-        return :new_line(@column)
-      }
-      :indent(indent) => {
-        @outer_indents.push(@indent)
-        @indent = match indent {
-          :by(spaces) => @indent + spaces
-          :to_column => @column
-        }
-      }
-      :end_indent => @indent = @outer_indents.pop() else panic("an indent ended twice")
-    }
+    item = try @tokens.peek()
+    is_flat = @cursor.flat_depth > 0
+      or (item.token is :group and @tokens.group_fits(@cursor.column, @width))
+    @tokens.advance()
+    if @cursor.print(item, is_flat) is some(event) { return event }
   }
+}
+
+// Moves past one token, and returns its event if it has one.
+fn Cursor.print(edit self, item: Measured, is_flat: Bool) -> Event? {
+  from item
+
+  @column += if is_flat { item.flat } else { item.broken }
+  match item.token {
+    :text(text) => return text_event(text)
+    :line(line) => {
+      if is_flat and not line.is_forced { return text_event(line.flat) }
+      @column = if line is :verbatim { 0 } else { max(@indent, 0) }
+      return :new_line(@column)
+    }
+    :indent(indent) => {
+      @outer_indents.push(@indent)
+      @indent = match indent {
+        :by(spaces) => @indent + spaces
+        :to_column => @column
+      }
+    }
+    :end_indent => @indent = @outer_indents.pop() else panic("an indent ended twice")
+    :group => if is_flat { @flat_depth += 1 }
+    :end_group => if is_flat { @flat_depth -= 1 }
+  }
+
+  none
+}
+
+fn text_event(text: Str) -> Event? {
+  if text.is_empty() { none } else { :text(text) }
 }

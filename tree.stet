@@ -1,6 +1,13 @@
 // How a document is stored, and the walk that turns it into a stream of tokens.
 
-pub type Line = hard | verbatim
+// A place where a line may end. `flat` is what it prints if it doesn't.
+pub table Line | flat: Str | is_forced: Bool {
+  space        | " "       | false
+  soft         | ""        | false
+  hard         | ""        | true
+  verbatim     | ""        | true
+}
+
 pub type Indent = by(Int) | to_column
 
 pub type Tree<A: Owned> =
@@ -8,9 +15,10 @@ pub type Tree<A: Owned> =
   | line(Line)
   | sequence(List<Frozen<Tree<A>>>)
   | indented(Indent, Frozen<Tree<A>>)
+  | group(Frozen<Tree<A>>)
 
 // Sequences leave no token of their own, so nothing after the walk can tell how they were grouped.
-pub type Token = text(Str) | line(Line) | indent(Indent) | end_indent
+pub type Token = text(Str) | line(Line) | indent(Indent) | end_indent | group | end_group
 
 // The walk keeps its own stack, since a document can be deeper than the call stack allows.
 pub type Walk<A: Owned> { steps: List<Step<A>> }
@@ -32,9 +40,12 @@ pub fn Walk.next(edit self) -> Token? {
         :line(line) => return :line(line)
         :sequence(trees) => @steps.push(:visit_all(trees))
         :indented(indent, inner) => {
-          @steps.push(:emit(:end_indent))
-          @steps.push(:visit(inner.value))
+          @steps.extend([:emit(:end_indent), :visit(inner.value)])
           return :indent(indent)
+        }
+        :group(inner) => {
+          @steps.extend([:emit(:end_group), :visit(inner.value)])
+          return :group
         }
       }
     }

@@ -1,6 +1,6 @@
-import pretty { Doc, align, concat, empty, hard_line, nest, text }
+import pretty { Doc, align, concat, empty, group, hard_line, line, nest, soft_line, text }
 
-fn shown(doc: Doc) -> Text { doc.render() }
+fn shown(doc: Doc, width: Int = 80) -> Text { doc.render(width) }
 
 test "parts are printed in order" {
   expect shown(empty()) == ""
@@ -34,4 +34,44 @@ test "alignment indents to the column where it begins" {
 
 test "a newline in text isn't indented, and columns count from it" {
   expect shown(nest(4, concat([text("long\nx"), align(two_lines())]))) == "long\nxa\n b"
+}
+
+fn pair(first: Str, second: Str) -> Doc { group(concat([text(first), line(), text(second)])) }
+
+test "a group is flat exactly when it fits" {
+  expect shown(pair("ab", "cd"), each(5, 6, Int.max_value())) == "ab cd"
+  expect shown(pair("ab", "cd"), each(4, 0, Int.min_value())) == "ab\ncd"
+}
+
+test "a soft line leaves nothing in a flat group" {
+  doc: Doc = group(concat([text("ab"), soft_line(), text("cd")]))
+  expect shown(doc, 4) == "abcd" and shown(doc, 3) == "ab\ncd"
+}
+
+test "a line outside every group breaks" {
+  expect shown(concat([text("a"), line(), text("b"), soft_line(), text("c")])) == "a\nb\nc"
+}
+
+test "the outer group breaks first" {
+  doc = group(concat([pair("a", "b"), line(), pair("ccc", "d")]))
+  expect shown(doc, 9) == "a b ccc d"
+  expect shown(doc, 8) == "a b\nccc d"
+  expect shown(doc, 4) == "a b\nccc\nd"
+}
+
+test "text that has to follow a group counts toward its line" {
+  doc = concat([pair("a", "b"), text(";;"), line(), text("the next line doesn't count")])
+  expect shown(doc, 5).lines()[0] == "a b;;"
+  expect shown(doc, 4).lines()[0] == "a"
+}
+
+test "layout is greedy, even where that takes more lines" {
+  rest: Doc = group(concat([text("("), line(), text("x"), line(), text("y)")]))
+  expect shown(concat([pair("aaaa", "b"), rest]), 8) == "aaaa b(\nx\ny)"
+}
+
+test "a forced line breaks the groups around it, and no others" {
+  forced: Doc = if each(true, false) { hard_line() } else { text("\n") }
+  doc = group(concat([text("a"), line(), group(nest(0, forced)), pair("b", "c")]))
+  expect shown(doc) == "a\n\nb c"
 }

@@ -1,0 +1,109 @@
+// Reads tokens ahead of the printer, only as far as it takes to tell whether a group fits.
+//
+// What's been read stays in a queue, with a running total of its width, as in Oppen's algorithm. So
+// each text is measured once, and a group that's nested in many others isn't scanned for each.
+
+import unicode
+import ./tree { Token, Tree, Walk }
+
+// A token, and its width in a flat group and in a broken one.
+pub data Measured { token: Token, flat: Int, broken: Int }
+
+type Entry {
+  item: Measured,
+  // The flat width of all the tokens before this one.
+  offset: Int,
+  // If this token begins a group whose end has been read, the position of that end.
+  end: Int? = none,
+}
+
+// A token's position is the number of tokens before it in the document.
+pub type Lookahead<A: Owned> {
+  walk: Walk<A>,
+  queue: Deque<Entry> = Deque(),
+  // The position of the first token in the queue.
+  start: Int = 0,
+  // The flat width of all the tokens that have been read.
+  offset: Int = 0,
+  // The positions of the groups whose ends haven't been read, outermost first.
+  open_groups: List<Int> = [],
+}
+
+// A position, and the column that the line would have reached there.
+type Place { at: Int, column: Int }
+
+pub fn Lookahead.new(tree: Tree<A>) -> Lookahead<A> { Lookahead { walk: Walk.new(tree) } }
+
+// Returns the next token, and leaves it in place.
+pub fn Lookahead.peek(edit self) -> Measured? {
+  if @has_token(@start) { @queue[0].item } else { none }
+}
+
+// Drops the token that `peek` returned.
+pub fn Lookahead.advance(edit self) {
+  @queue.pop_front()
+  @start += 1
+}
+
+// Whether the group that `peek` returned can be flat, with no overflow on the line that it's on.
+pub fn Lookahead.group_fits(edit self, column: Int, width: Int) -> Bool {
+  @after_flat_group(Place { at: @start, column }, width) is some(end) and @rest_fits(end, width)
+}
+
+// Returns the place just past a group that's printed flat, or none if that would overflow.
+fn Lookahead.after_flat_group(edit self, group: Place, width: Int) -> Place? {
+  loop {
+    Entry { offset, end, .. } = @queue[group.at - @start]
+    if end is some(at) {
+      column = group.column + (@queue[at - @start].offset - offset)
+      return if column <= width { Place { at: at + 1, column } } else { none }
+    }
+
+    if group.column + (@offset - offset) > width { return none }
+    if not @read_token() { panic("a group has no end") }
+  }
+}
+
+// Whether the line can end within the width. The groups around `from` are broken, and those after
+// it can break, so it can end at the first possible line break.
+fn Lookahead.rest_fits(edit self, from: Place, width: Int) -> Bool {
+  var place = from
+  while place.column <= width {
+    if not @has_token(place.at) { return true }
+    item = @queue[place.at - @start].item
+    if item.token is :line(_) { return true }
+    place = Place { at: place.at + 1, column: place.column + item.broken }
+  }
+
+  false
+}
+
+// Reads the token at this position if it's the next unread one. Returns false at the document's
+// end.
+fn Lookahead.has_token(edit self, at: Int) -> Bool { at < @start + @queue.size or @read_token() }
+
+// Adds one token to the queue. Returns false at the document's end.
+fn Lookahead.read_token(edit self) -> Bool {
+  token = @walk.next() else return false
+  at = @start + @queue.size
+  if token is :group { @open_groups.push(at) }
+  if token is :end_group and @open_groups.pop() is some(group) and group >= @start {
+    @queue[group - @start].end = at
+  }
+
+  item = measured(token)
+  @queue.push_back(Entry { item, offset: @offset })
+  @offset += item.flat
+  true
+}
+
+fn measured(token: Token) -> Measured {
+  match token {
+    :text(text) => {
+      width = unicode.display_width(text)
+      Measured { token, flat: width, broken: width }
+    }
+    :line(line) => Measured { token, flat: unicode.display_width(line.flat), broken: 0 }
+    else => Measured { token, flat: 0, broken: 0 }
+  }
+}
