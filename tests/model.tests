@@ -1,0 +1,83 @@
+// A slow, plain printer, after Wadler's "A prettier printer". It tries each group flat, lays out
+// the rest of that line, and keeps the attempt if the line fits. It shares no code with the
+// package.
+
+import random
+import unicode
+import ./shapes { Shape, Width, busy_shape, doc_of }
+
+data Task { shape: read Shape, indent: Int, is_flat: Bool }
+
+// `done` counts the tasks that have been carried out, which tells one group from another.
+data State { out: Text, tasks: List<Task>, done: Int = 0 }
+
+// Each trial's result is kept by its group and column, or a line of n groups would take 2^n trials.
+type Model { width: Int, trials: Map<(Int, Int), Bool> = Map() }
+
+// Carries out the tasks, last first. A trial stops at the end of its line.
+fn Model.print(edit self, state: State, is_trial: Bool) -> Text {
+  var out = state.out, tasks = copy state.tasks, done = state.done
+  while tasks.pop() is some(task) {
+    if is_trial and (out.has('\n') or columns(out) > @width) { break }
+
+    done += 1
+    new_line = "\n" + " ".repeat(task.indent)
+    match task.shape {
+      :word(word) => out.add(word.text)
+      :line => out.add(if task.is_flat { " " } else { new_line })
+      :soft_line => if not task.is_flat { out.add(new_line) }
+      :hard_line => out.add(new_line)
+      :concat(parts) => for part in reverse parts { tasks.push(Task { ..task, shape: part }) }
+      :nest(spaces, shape) => tasks.push(Task { ..task, shape, indent: task.indent + spaces })
+      :align(shape) => tasks.push(Task { ..task, shape, indent: columns(last_line(out)) })
+      :group(shape) => {
+        flat = Task { ..task, shape, is_flat: true }
+        is_flat = task.is_flat
+          or (not must_break(shape)
+            and @fits(State { out: last_line(out), tasks: tasks + [flat], done }))
+        tasks.push(Task { ..flat, is_flat })
+      }
+    }
+  }
+
+  out
+}
+
+fn Model.fits(edit self, state: State) -> Bool {
+  key = (state.done, columns(state.out))
+  if @trials.get(key) is some(known) { return known }
+
+  printed = @print(state, true)
+  fits = columns(printed.cut('\n').0) <= @width
+  @trials[key] = fits
+  fits
+}
+
+fn must_break(shape: Shape) -> Bool {
+  match shape {
+    :word(word) => word.text.has('\n')
+    :hard_line => true
+    :line | :soft_line => false
+    :concat(parts) => parts.any(part => must_break(part))
+    :nest(_, inner) | :align(inner) | :group(inner) => must_break(inner)
+  }
+}
+
+fn last_line(text: Str) -> Str { text.cut_last('\n').1 else text }
+fn columns(text: Str) -> Int { unicode.display_width(text) }
+
+fn modeled(shape: Shape, width: Int) -> Text {
+  var model = Model { width }
+  model.print(State { out: "", tasks: [Task { shape, indent: 0, is_flat: false }] }, false)
+}
+
+test "generated documents are laid out as the model does" (shape: Shape, width: Width) {
+  expect doc_of(shape).render(width) == modeled(shape, width)
+}
+
+test "busy documents are laid out as the model does, at every width" {
+  var rng = random.new(each(0..300))
+  shape = busy_shape(edit rng)
+  doc = doc_of(shape)
+  for width in 0..24 { expect doc.render(width) == modeled(shape, width) }
+}

@@ -1,0 +1,65 @@
+// Documents that a test can generate and take apart.
+
+import pretty { Doc }
+import random
+
+pub type Spaces = Int where -2 <= it <= 4
+pub type Width = Int where -1 <= it <= 16
+
+pub table Word | text: Str {
+  blank        | ""
+  short        | "a"
+  medium       | "bc"
+  long         | "defgh"
+  wide         | "日本"
+  two_lines    | "i\njk"
+}
+
+pub type Shape =
+  | word(Word)
+  | line
+  | soft_line
+  | hard_line
+  | concat(List<Shape>)
+  | nest(Spaces, Shape)
+  | align(Shape)
+  | group(Shape)
+
+pub fn doc_of(shape: Shape) -> Doc<Int> {
+  match shape {
+    :word(word) => pretty.text(word.text)
+    :line => pretty.line()
+    :soft_line => pretty.soft_line()
+    :hard_line => pretty.hard_line()
+    :concat(parts) => pretty.concat(parts.map(part => doc_of(part)))
+    :nest(spaces, inner) => pretty.nest(spaces, doc_of(inner))
+    :align(inner) => pretty.align(doc_of(inner))
+    :group(inner) => pretty.group(doc_of(inner))
+  }
+}
+
+// Stet's own generated shapes are mostly tiny. These have several groups to a line, and few forced
+// lines, so that most of their groups have a real decision to make.
+pub fn busy_shape(edit rng: random.Rng, depth: Int = 4) -> Shape {
+  if depth == 0 or rng.below(4) == 0 { return leaf(edit rng) }
+
+  var parts = List<Shape>()
+  for _ in 0..=rng.below(4) { parts.push(busy_shape(edit rng, depth - 1)) }
+  inner = Shape.concat(parts)
+  match rng.below(8) {
+    0 => inner
+    1 => :nest(rng.below(7) - 2, inner)
+    2 => :align(inner)
+    else => :group(inner)
+  }
+}
+
+fn leaf(edit rng: random.Rng) -> Shape {
+  match rng.below(60) {
+    0 => :hard_line
+    1 => :word(:two_lines)
+    2..=11 => :line
+    12..=19 => :soft_line
+    else => :word(Word.all[rng.below(5)])
+  }
+}
