@@ -64,18 +64,32 @@ fn Lookahead.after_flat_group(edit self, group: Place, width: Int) -> Place? {
   }
 }
 
-// Whether the line can end within the width. The groups around `from` are broken, and those after
-// it can break, so it can end at the first possible line break.
+// Whether the line can end within the width. The groups around `from` are broken, and each one
+// after it may go either way. Breaking one usually ends the line sooner, so that's tried first, but
+// its conditional text may be narrower when it's flat.
 fn Lookahead.rest_fits(edit self, from: Place, width: Int) -> Bool {
-  var place = from
-  while place.column <= width {
+  // `entered` has the starts of the groups that `place` is in, which could still be flat instead.
+  var place = from, entered = List<Place>()
+  loop {
+    if place.column > width {
+      group = entered.pop() else return false
+      if @after_flat_group(group, width) is some(end) { place = end }
+      continue
+    }
+
     if not @has_token(place.at) { return true }
     item = @queue[place.at - @start].item
     if item.token is :line(_) { return true }
+    if item.token is :group { entered.push(place) }
     place = Place { at: place.at + 1, column: place.column + item.broken }
-  }
 
-  false
+    // Both ways through a group meet at its end, and only the narrower one needs to go on.
+    if item.token is :end_group
+        and entered.pop() is some(group)
+        and @after_flat_group(group, place.column) is some(end) {
+      place = end
+    }
+  }
 }
 
 // Reads the token at this position if it's the next unread one. Returns false at the document's
@@ -102,6 +116,11 @@ fn measured(token: Token) -> Measured {
     :text(text) => {
       width = unicode.display_width(text)
       Measured { token, flat: width, broken: width }
+    }
+    :conditional(broken, flat) => Measured {
+      token,
+      flat: unicode.display_width(flat),
+      broken: unicode.display_width(broken),
     }
     :line(line) => Measured { token, flat: unicode.display_width(line.flat), broken: 0 }
     else => Measured { token, flat: 0, broken: 0 }

@@ -42,6 +42,13 @@ pub fn soft_line<A: Owned>() -> Doc<A> { Doc.of_line(:soft) }
 // Always starts a new line, and breaks every group around it.
 pub fn hard_line<A: Owned>() -> Doc<A> { Doc.of_line(:hard) }
 
+// Prints `broken` if its group breaks and `flat` if it doesn't, as for a trailing comma.
+pub fn if_broken<A: Owned>(broken: Str, flat: Str = "") -> Doc<A> {
+  require not broken.has('\n'), not flat.has('\n')
+
+  Doc.of(:conditional(broken, flat))
+}
+
 // Prints the parts one after another.
 pub fn concat<A: Owned>(parts: [Doc<A>]) -> Doc<A> {
   Doc.of(:sequence(parts.map(part => part.tree)), parts.any(part => part.has_forced_line))

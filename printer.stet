@@ -41,6 +41,7 @@ fn Cursor.print(edit self, item: Measured, is_flat: Bool) -> Event? {
   @column += if is_flat { item.flat } else { item.broken }
   match item.token {
     :text(text) => return text_event(text)
+    :conditional(broken, flat) => return text_event(if is_flat { flat } else { broken })
     :line(line) => {
       if is_flat and not line.is_forced { return text_event(line.flat) }
       @column = if line is :verbatim { 0 } else { max(@indent, 0) }

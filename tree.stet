@@ -12,13 +12,22 @@ pub type Indent = by(Int) | to_column
 
 pub type Tree<A: Owned> =
   | text(Text)
+  // The text for a broken group, and the text for a flat one.
+  | conditional(Text, Text)
   | line(Line)
   | sequence(List<Frozen<Tree<A>>>)
   | indented(Indent, Frozen<Tree<A>>)
   | group(Frozen<Tree<A>>)
 
 // Sequences leave no token of their own, so nothing after the walk can tell how they were grouped.
-pub type Token = text(Str) | line(Line) | indent(Indent) | end_indent | group | end_group
+pub type Token =
+  | text(Str)
+  | conditional(Str, Str)
+  | line(Line)
+  | indent(Indent)
+  | end_indent
+  | group
+  | end_group
 
 // The walk keeps its own stack, since a document can be deeper than the call stack allows.
 pub type Walk<A: Owned> { steps: List<Step<A>> }
@@ -37,6 +46,7 @@ pub fn Walk.next(edit self) -> Token? {
       }
       :visit(tree) => match tree {
         :text(text) => return :text(text)
+        :conditional(broken, flat) => return :conditional(broken, flat)
         :line(line) => return :line(line)
         :sequence(trees) => @steps.push(:visit_all(trees))
         :indented(indent, inner) => {

@@ -1,4 +1,6 @@
-import pretty { Doc, align, concat, empty, group, hard_line, line, nest, soft_line, text }
+import pretty {
+  Doc, align, concat, empty, group, hard_line, if_broken, line, nest, soft_line, text,
+}
 
 fn shown(doc: Doc, width: Int = 80) -> Text { doc.render(width) }
 
@@ -74,4 +76,40 @@ test "a forced line breaks the groups around it, and no others" {
   forced: Doc = if each(true, false) { hard_line() } else { text("\n") }
   doc = group(concat([text("a"), line(), group(nest(0, forced)), pair("b", "c")]))
   expect shown(doc) == "a\n\nb c"
+}
+
+fn list_of(items: Doc) -> Doc {
+  inside: Doc = nest(2, concat([soft_line(), items, if_broken(",")]))
+  group(concat([text("["), inside, soft_line(), text("]")]))
+}
+
+test "conditional text follows its own group" {
+  doc = list_of(concat([list_of(text("a")), text(","), line(), text("bcd")]))
+  expect shown(doc, 10) == "[[a], bcd]"
+  expect shown(doc, 9) == "[\n  [a],\n  bcd,\n]"
+}
+
+test "conditional text is broken outside every group, and beside a forced line" {
+  expect shown(if_broken("broken", "flat")) == "broken"
+  expect shown(group(if_broken("broken", "flat"))) == "flat"
+  expect shown(group(concat([if_broken("broken", "flat"), hard_line()]))) == "broken\n"
+}
+
+test "a trailing comma counts toward the last item's line" {
+  expect shown(list_of(pair("aaa", "b")), 6) == "[\n  aaa\n  b,\n]"
+  expect shown(list_of(concat([text("zz"), line(), pair("aaa", "b")])), 8) == "[\n  zz\n  aaa b,\n]"
+  expect shown(list_of(concat([text("zz"), line(), pair("aaa", "b")])), 7)
+    == "[\n  zz\n  aaa\n  b,\n]"
+}
+
+test "a group stays flat if the next one only fits when it's flat too" {
+  next: Doc = group(concat([if_broken("begin", "("), soft_line(), text("x)")]))
+  expect shown(concat([pair("a", "b"), next]), 6) == "a b(x)"
+  expect shown(concat([pair("a", "b"), next]), 5) == "a\nb(x)"
+}
+
+test "a group stays flat if the next two fit with one flat and one broken" {
+  narrow_when_flat: Doc = group(if_broken("wide", "f"))
+  narrow_when_broken: Doc = group(if_broken("b", "wide"))
+  expect shown(concat([pair("x", "y"), narrow_when_flat, narrow_when_broken]), 5) == "x yfb"
 }

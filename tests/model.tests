@@ -24,6 +24,7 @@ fn Model.print(edit self, state: State, is_trial: Bool) -> Text {
     new_line = "\n" + " ".repeat(task.indent)
     match task.shape {
       :word(word) => out.add(word.text)
+      :if_broken(broken, flat) => out.add(if task.is_flat { flat.text } else { broken.text })
       :line => out.add(if task.is_flat { " " } else { new_line })
       :soft_line => if not task.is_flat { out.add(new_line) }
       :hard_line => out.add(new_line)
@@ -57,7 +58,7 @@ fn must_break(shape: Shape) -> Bool {
   match shape {
     :word(word) => word.text.has('\n')
     :hard_line => true
-    :line | :soft_line => false
+    :if_broken(_, _) | :line | :soft_line => false
     :concat(parts) => parts.any(part => must_break(part))
     :nest(_, inner) | :align(inner) | :group(inner) => must_break(inner)
   }

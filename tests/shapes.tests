@@ -15,8 +15,11 @@ pub table Word | text: Str {
   two_lines    | "i\njk"
 }
 
+pub type OneLine = Word where it is not :two_lines
+
 pub type Shape =
   | word(Word)
+  | if_broken(OneLine, OneLine)
   | line
   | soft_line
   | hard_line
@@ -28,6 +31,7 @@ pub type Shape =
 pub fn doc_of(shape: Shape) -> Doc<Int> {
   match shape {
     :word(word) => pretty.text(word.text)
+    :if_broken(broken, flat) => pretty.if_broken(broken.text, flat.text)
     :line => pretty.line()
     :soft_line => pretty.soft_line()
     :hard_line => pretty.hard_line()
@@ -60,6 +64,7 @@ fn leaf(edit rng: random.Rng) -> Shape {
     1 => :word(:two_lines)
     2..=11 => :line
     12..=19 => :soft_line
+    20..=31 => :if_broken(Word.all[rng.below(5)], Word.all[rng.below(3)])
     else => :word(Word.all[rng.below(5)])
   }
 }
