@@ -7,10 +7,10 @@ import unicode
 import ./tree { Token, Tree, Walk }
 
 // A token, and its width in a flat group and in a broken one.
-pub data Measured { token: Token, flat: Int, broken: Int }
+pub data Measured<A: Owned> { token: Token<A>, flat: Int, broken: Int }
 
-type Entry {
-  item: Measured,
+type Entry<A: Owned> {
+  item: Measured<A>,
   // The flat width of all the tokens before this one.
   offset: Int,
   // If this token begins a group whose end has been read, the position of that end.
@@ -20,7 +20,7 @@ type Entry {
 // A token's position is the number of tokens before it in the document.
 pub type Lookahead<A: Owned> {
   walk: Walk<A>,
-  queue: Deque<Entry> = Deque(),
+  queue: Deque<Entry<A>> = Deque(),
   // The position of the first token in the queue.
   start: Int = 0,
   // The flat width of all the tokens that have been read.
@@ -35,7 +35,7 @@ type Place { at: Int, column: Int }
 pub fn Lookahead.new(tree: Tree<A>) -> Lookahead<A> { Lookahead { walk: Walk.new(tree) } }
 
 // Returns the next token, and leaves it in place.
-pub fn Lookahead.peek(edit self) -> Measured? {
+pub fn Lookahead.peek(edit self) -> Measured<A>? {
   if @has_token(@start) { @queue[0].item } else { none }
 }
 
@@ -111,7 +111,7 @@ fn Lookahead.read_token(edit self) -> Bool {
   true
 }
 
-fn measured(token: Token) -> Measured {
+fn measured<A: Owned>(token: Token<A>) -> Measured<A> {
   match token {
     :text(text) => {
       width = unicode.display_width(text)

@@ -71,3 +71,8 @@ pub fn group<A: Owned>(doc: Doc<A>) -> Doc<A> {
   // A forced line breaks this group and all those around it, which is the same as having none.
   if doc.has_forced_line { doc } else { Doc.of(:group(doc.tree)) }
 }
+
+// Attaches `annotation` to whatever `doc` prints. It has no effect on the layout.
+pub fn annotate<A: Owned>(take annotation: A, doc: Doc<A>) -> Doc<A> {
+  Doc.of(:annotated(annotation, doc.tree), doc.has_forced_line)
+}

@@ -3,11 +3,14 @@
 import ./lookahead { Lookahead, Measured }
 import ./tree { Tree }
 
-pub type Event =
+pub type Event<A: Owned> =
   // Text to print, which is never empty and has no newline.
   | text(Str)
   // The end of a line, and the indentation of the next one.
   | new_line(Int)
+  // An annotation covers the events between these two, which nest like brackets.
+  | begin(read A)
+  | end(read A)
 
 pub type Printer<A: Owned> { tokens: Lookahead<A>, width: Int, cursor: Cursor = Cursor {} }
 
@@ -24,7 +27,7 @@ pub fn Printer.new(tree: Tree<A>, width: Int) -> Printer<A> {
   Printer { tokens: Lookahead.new(tree), width }
 }
 
-pub fn Printer.next(edit self) -> Event? {
+pub fn Printer.next(edit self) -> Event<A>? {
   loop {
     item = try @tokens.peek()
     is_flat = @cursor.flat_depth > 0
@@ -35,7 +38,7 @@ pub fn Printer.next(edit self) -> Event? {
 }
 
 // Moves past one token, and returns its event if it has one.
-fn Cursor.print(edit self, item: Measured, is_flat: Bool) -> Event? {
+fn Cursor.print<A: Owned>(edit self, item: Measured<A>, is_flat: Bool) -> Event<A>? {
   from item
 
   @column += if is_flat { item.flat } else { item.broken }
@@ -57,11 +60,13 @@ fn Cursor.print(edit self, item: Measured, is_flat: Bool) -> Event? {
     :end_indent => @indent = @outer_indents.pop() else panic("an indent ended twice")
     :group => if is_flat { @flat_depth += 1 }
     :end_group => if is_flat { @flat_depth -= 1 }
+    :begin(annotation) => return :begin(annotation)
+    :end(annotation) => return :end(annotation)
   }
 
   none
 }
 
-fn text_event(text: Str) -> Event? {
+fn text_event<A: Owned>(text: Str) -> Event<A>? {
   if text.is_empty() { none } else { :text(text) }
 }

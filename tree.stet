@@ -18,9 +18,10 @@ pub type Tree<A: Owned> =
   | sequence(List<Frozen<Tree<A>>>)
   | indented(Indent, Frozen<Tree<A>>)
   | group(Frozen<Tree<A>>)
+  | annotated(A, Frozen<Tree<A>>)
 
 // Sequences leave no token of their own, so nothing after the walk can tell how they were grouped.
-pub type Token =
+pub type Token<A: Owned> =
   | text(Str)
   | conditional(Str, Str)
   | line(Line)
@@ -28,15 +29,17 @@ pub type Token =
   | end_indent
   | group
   | end_group
+  | begin(read A)
+  | end(read A)
 
 // The walk keeps its own stack, since a document can be deeper than the call stack allows.
 pub type Walk<A: Owned> { steps: List<Step<A>> }
 
-type Step<A: Owned> = visit(read Tree<A>) | visit_all([Frozen<Tree<A>>]) | emit(Token)
+type Step<A: Owned> = visit(read Tree<A>) | visit_all([Frozen<Tree<A>>]) | emit(Token<A>)
 
 pub fn Walk.new(tree: Tree<A>) -> Walk<A> { Walk { steps: [:visit(tree)] } }
 
-pub fn Walk.next(edit self) -> Token? {
+pub fn Walk.next(edit self) -> Token<A>? {
   while @steps.pop() is some(step) {
     match step {
       :emit(token) => return token
@@ -56,6 +59,10 @@ pub fn Walk.next(edit self) -> Token? {
         :group(inner) => {
           @steps.extend([:emit(:end_group), :visit(inner.value)])
           return :group
+        }
+        :annotated(annotation, inner) => {
+          @steps.extend([:emit(:end(annotation)), :visit(inner.value)])
+          return :begin(annotation)
         }
       }
     }

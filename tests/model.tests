@@ -31,6 +31,7 @@ fn Model.print(edit self, state: State, is_trial: Bool) -> Text {
       :concat(parts) => for part in reverse parts { tasks.push(Task { ..task, shape: part }) }
       :nest(spaces, shape) => tasks.push(Task { ..task, shape, indent: task.indent + spaces })
       :align(shape) => tasks.push(Task { ..task, shape, indent: columns(last_line(out)) })
+      :annotate(_, shape) => tasks.push(Task { ..task, shape })
       :group(shape) => {
         flat = Task { ..task, shape, is_flat: true }
         is_flat = task.is_flat
@@ -60,7 +61,7 @@ fn must_break(shape: Shape) -> Bool {
     :hard_line => true
     :if_broken(_, _) | :line | :soft_line => false
     :concat(parts) => parts.any(part => must_break(part))
-    :nest(_, inner) | :align(inner) | :group(inner) => must_break(inner)
+    :nest(_, inner) | :align(inner) | :group(inner) | :annotate(_, inner) => must_break(inner)
   }
 }
 

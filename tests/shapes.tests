@@ -27,6 +27,7 @@ pub type Shape =
   | nest(Spaces, Shape)
   | align(Shape)
   | group(Shape)
+  | annotate(Int, Shape)
 
 pub fn doc_of(shape: Shape) -> Doc<Int> {
   match shape {
@@ -39,6 +40,7 @@ pub fn doc_of(shape: Shape) -> Doc<Int> {
     :nest(spaces, inner) => pretty.nest(spaces, doc_of(inner))
     :align(inner) => pretty.align(doc_of(inner))
     :group(inner) => pretty.group(doc_of(inner))
+    :annotate(label, inner) => pretty.annotate(label, doc_of(inner))
   }
 }
 
@@ -50,10 +52,11 @@ pub fn busy_shape(edit rng: random.Rng, depth: Int = 4) -> Shape {
   var parts = List<Shape>()
   for _ in 0..=rng.below(4) { parts.push(busy_shape(edit rng, depth - 1)) }
   inner = Shape.concat(parts)
-  match rng.below(8) {
+  match rng.below(10) {
     0 => inner
     1 => :nest(rng.below(7) - 2, inner)
     2 => :align(inner)
+    3 | 4 => :annotate(rng.below(100), inner)
     else => :group(inner)
   }
 }

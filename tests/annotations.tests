@@ -1,0 +1,40 @@
+import pretty { Doc, annotate, concat, empty, group, if_broken, line, nest, text }
+
+fn tagged(doc: Doc<Text>, width: Int) -> Text {
+  var out = ""
+  for event in doc.layout(width) {
+    match event {
+      :text(content) => out.add(content)
+      :new_line(indent) => out.add("\n" + " ".repeat(indent))
+      :begin(tag) => out.add("<{tag}>")
+      :end(tag) => out.add("</{tag}>")
+    }
+  }
+
+  out
+}
+
+test "annotations nest around their text, across line breaks" {
+  inner: Doc<Text> = annotate("b", text("x"))
+  doc: Doc<Text> = annotate("a", group(nest(2, concat([text("f"), line(), inner]))))
+  expect tagged(doc, 3) == "<a>f <b>x</b></a>"
+  expect tagged(doc, 2) == "<a>f\n  <b>x</b></a>"
+}
+
+test "an annotation around nothing still comes out" {
+  expect tagged(annotate("a", empty()), 80) == "<a></a>"
+  expect tagged(group(annotate("a", if_broken(","))), 80) == "<a></a>"
+}
+
+unique type Handle { id: Int }
+
+test "an annotation needn't be copyable, even if its document is used twice" {
+  doc: Doc<Handle> = annotate(Handle { id: 7 }, text("x"))
+  twice = concat([doc, doc])
+  var ids = List<Int>()
+  for event in twice.layout(80) {
+    if event is :begin(handle) { ids.push(handle.id) }
+  }
+
+  expect ids == [7, 7]
+}

@@ -1,0 +1,78 @@
+// The rules that compare one printing with another, tried through the public interface.
+
+import pretty { Doc, concat, empty }
+import random
+import ./shapes { Shape, Width, busy_shape, doc_of }
+
+// Every event, with the annotations in brackets.
+fn marked(doc: Doc<Int>, width: Int) -> Text {
+  var out = ""
+  for event in doc.layout(width) {
+    match event {
+      :text(content) => out.add(content)
+      :new_line(indent) => out.add("\n" + " ".repeat(indent))
+      :begin(label) => out.add("[{label}:")
+      :end(label) => out.add(":{label}]")
+    }
+  }
+
+  out
+}
+
+// What `marked` has to give at every width, apart from whitespace and conditional text.
+fn fixed_content(shape: Shape) -> Text {
+  match shape {
+    :word(word) => word.text
+    :if_broken(_, _) | :line | :soft_line | :hard_line => ""
+    :concat(parts) => parts.map(part => fixed_content(part)).join("")
+    :nest(_, inner) | :align(inner) | :group(inner) => fixed_content(inner)
+    :annotate(label, inner) => "[{label}:{fixed_content(inner)}:{label}]"
+  }
+}
+
+fn without_whitespace(text: Str) -> Text { text.words().list().join("") }
+
+// Rebuilds a shape from the leaves up, with `change` applied to each part.
+fn rewritten(shape: Shape, change: fn(Shape) -> Shape) -> Shape {
+  rebuilt: Shape = match shape {
+    :concat(parts) => :concat(parts.map(part => rewritten(part, change)))
+    :nest(spaces, inner) => :nest(spaces, rewritten(inner, change))
+    :align(inner) => :align(rewritten(inner, change))
+    :group(inner) => :group(rewritten(inner, change))
+    :annotate(label, inner) => :annotate(label, rewritten(inner, change))
+    else => shape
+  }
+
+  change(rebuilt)
+}
+
+test "at every width, the same text comes out inside the same annotations" (
+  seed: u32,
+  width: Width,
+) {
+  var rng = random.new(seed)
+  shape =
+    rewritten(busy_shape(edit rng), part => if part is :if_broken(_, _) { :line } else { part })
+  expect without_whitespace(marked(doc_of(shape), width))
+    == without_whitespace(fixed_content(shape))
+}
+
+test "annotations don't affect the layout" (seed: u32, width: Width) {
+  var rng = random.new(seed)
+  shape = busy_shape(edit rng)
+  bare = rewritten(shape, part => if part is :annotate(_, inner) { inner } else { part })
+  covered = rewritten(shape, part => :annotate(0, part))
+  expect doc_of(bare).render(width) == doc_of(shape).render(width)
+  expect doc_of(covered).render(width) == doc_of(shape).render(width)
+}
+
+test "a concatenation can be regrouped" (seed: u32, width: Width) {
+  var rng = random.new(seed)
+  a = doc_of(busy_shape(edit rng, 2))
+  b = doc_of(busy_shape(edit rng, 2))
+  c = doc_of(busy_shape(edit rng, 2))
+  expected = marked(concat([a, b, c]), width)
+  expect marked(concat([concat([a, b]), c]), width) == expected
+  expect marked(concat([a, concat([b, c])]), width) == expected
+  expect marked(concat([empty(), a, concat([b]), c, empty()]), width) == expected
+}
