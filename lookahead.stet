@@ -3,7 +3,7 @@
 // What's been read stays in a queue, with a running total of its width, as in Oppen's algorithm. So
 // each text is measured once, and a group that's nested in many others isn't scanned for each.
 
-import unicode
+import ./ruler { Ruler }
 import ./tree { Token, Tree, Walk }
 
 // A token, and its width in a flat group and in a broken one.
@@ -20,6 +20,7 @@ type Entry<A: Owned> {
 // A token's position is the number of tokens before it in the document.
 pub type Lookahead<A: Owned> {
   walk: Walk<A>,
+  pub readonly ruler: Ruler,
   queue: Deque<Entry<A>> = Deque(),
   // The position of the first token in the queue.
   start: Int = 0,
@@ -32,7 +33,9 @@ pub type Lookahead<A: Owned> {
 // A position, and the column that the line would have reached there.
 type Place { at: Int, column: Int }
 
-pub fn Lookahead.new(tree: Tree<A>) -> Lookahead<A> { Lookahead { walk: Walk.new(tree) } }
+pub fn Lookahead.new(tree: Tree<A>, take ruler: Ruler) -> Lookahead<A> {
+  Lookahead { walk: Walk.new(tree), ruler }
+}
 
 // Returns the next token, and leaves it in place.
 pub fn Lookahead.peek(edit self) -> Measured<A>? {
@@ -105,24 +108,26 @@ fn Lookahead.read_token(edit self) -> Bool {
     @queue[group - @start].end = at
   }
 
-  item = measured(token)
+  item = measured(token, @ruler)
   @queue.push_back(Entry { item, offset: @offset })
   @offset += item.flat
   true
 }
 
-fn measured<A: Owned>(token: Token<A>) -> Measured<A> {
+fn measured<A: Owned>(token: Token<A>, ruler: Ruler) -> Measured<A> {
+  from token
+
   match token {
     :text(text) => {
-      width = unicode.display_width(text)
+      width = ruler.width_of(text)
       Measured { token, flat: width, broken: width }
     }
     :conditional(broken, flat) => Measured {
       token,
-      flat: unicode.display_width(flat),
-      broken: unicode.display_width(broken),
+      flat: ruler.width_of(flat),
+      broken: ruler.width_of(broken),
     }
-    :line(line) => Measured { token, flat: unicode.display_width(line.flat), broken: 0 }
+    :line(:space) => Measured { token, flat: ruler.space, broken: 0 }
     else => Measured { token, flat: 0, broken: 0 }
   }
 }

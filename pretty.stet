@@ -4,7 +4,9 @@ pub module
 
 part output
 
+import unicode
 import ./printer
+import ./ruler { Ruler }
 import ./tree { Line, Tree }
 
 // A document, whose annotations have the type A. It never changes, and a copy shares its memory.

@@ -1,12 +1,13 @@
 // Turns a document's tokens into the events of one layout.
 
 import ./lookahead { Lookahead, Measured }
+import ./ruler { Ruler }
 import ./tree { Tree }
 
 pub type Event<A: Owned> =
   // Text to print, which is never empty and has no newline.
   | text(Str)
-  // The end of a line, and the indentation of the next one.
+  // The end of a line, and the indentation of the next one, in the measure's units.
   | new_line(Int)
   // An annotation covers the events between these two, which nest like brackets.
   | begin(read A)
@@ -23,8 +24,8 @@ type Cursor {
   flat_depth: Int = 0,
 }
 
-pub fn Printer.new(tree: Tree<A>, width: Int) -> Printer<A> {
-  Printer { tokens: Lookahead.new(tree), width }
+pub fn Printer.new(tree: Tree<A>, width: Int, take ruler: Ruler) -> Printer<A> {
+  Printer { tokens: Lookahead.new(tree, ruler), width }
 }
 
 pub fn Printer.next(edit self) -> Event<A>? {
@@ -33,12 +34,17 @@ pub fn Printer.next(edit self) -> Event<A>? {
     is_flat = @cursor.flat_depth > 0
       or (item.token is :group and @tokens.group_fits(@cursor.column, @width))
     @tokens.advance()
-    if @cursor.print(item, is_flat) is some(event) { return event }
+    if @cursor.print(item, is_flat, @tokens.ruler.indent_unit()) is some(event) { return event }
   }
 }
 
 // Moves past one token, and returns its event if it has one.
-fn Cursor.print<A: Owned>(edit self, item: Measured<A>, is_flat: Bool) -> Event<A>? {
+fn Cursor.print<A: Owned>(
+  edit self,
+  item: Measured<A>,
+  is_flat: Bool,
+  indent_unit: Int,
+) -> Event<A>? {
   from item
 
   @column += if is_flat { item.flat } else { item.broken }
@@ -53,7 +59,7 @@ fn Cursor.print<A: Owned>(edit self, item: Measured<A>, is_flat: Bool) -> Event<
     :indent(indent) => {
       @outer_indents.push(@indent)
       @indent = match indent {
-        :by(spaces) => @indent + spaces
+        :by(spaces) => @indent + spaces * indent_unit
         :to_column => @column
       }
     }

@@ -1,0 +1,56 @@
+import pretty { Doc, align, concat, group, hard_line, line, nest, text }
+import random
+import sim
+import tasks
+import unicode
+import ./shapes { Width, busy_shape, doc_of }
+
+fn bytes(content: Str) -> Int { content.size }
+fn scaled(content: Str, factor: Int) -> Int { unicode.display_width(content) * factor }
+
+// A proportional font, in pixels.
+fn pixels(content: Str) -> Int {
+  content.bytes.sum(byte => match byte {
+    ' ' => 4
+    'i' => 3
+    else => 10
+  })
+}
+
+fn pair(first: Str, second: Str) -> Doc { group(concat([text(first), line(), text(second)])) }
+
+test "by default, width is a terminal's columns" {
+  expect pair("日本", "e\u{301}").render(6) == "日本 e\u{301}"
+  expect pair("日本", "e\u{301}").render(5) == "日本\ne\u{301}"
+}
+
+test "the user's function decides what fits" {
+  expect pair("日本", "e").render(8, bytes) == "日本 e"
+  expect pair("日本", "e").render(7, bytes) == "日本\ne"
+  expect pair("ii", "i").render(13, pixels) == "ii i"
+  expect pair("ii", "i").render(12, pixels) == "ii\ni"
+}
+
+test "alignment is exact in events, and rounded down to spaces in text" {
+  doc = concat([text("mi"), align(pair("a", "b"))])
+  expect doc.layout(0, pixels).any(event => event is :new_line(13))
+  expect doc.render(0, pixels) == "mia\n   b"
+}
+
+test "nesting is in spaces, however wide they measure" {
+  doc = nest(2, concat([text("a"), hard_line(), text("b")]))
+  expect doc.render(80, scaled(_, each(0, 1, 7))) == "a\n  b"
+}
+
+test "scaling the measure and the width together changes nothing" (seed: u32, width: Width) {
+  var rng = random.new(seed)
+  doc = doc_of(busy_shape(edit rng))
+  expect doc.render(width * 7, scaled(_, 7)) == doc.render(width)
+}
+
+test "a negative measurement is refused" {
+  sim.allow_panics(1)
+  expect tasks.isolated(() => pair("a", "b").render(80, scaled(_, -1))) fails tasks.StopReport {
+    ..,
+  }
+}
