@@ -7,10 +7,33 @@ part of pretty
 pub type Event<A: Owned = ()> = printer.Event<A>
 
 // A document's events at one width. Each is worked out when it's asked for.
-pub type Layout<A: Owned = ()> { printer: printer.Printer<A> }
+pub type Layout<A: Owned = ()> {
+  printer: printer.Printer<A>,
+  // The events that were read to find out whether the current line is blank.
+  held: Deque<Event<A>> = Deque(),
+}
 
 pub Layout<A: Owned> is Iterator {
-  fn next(edit self) -> Event<A>? { @printer.next() }
+  fn next(edit self) -> Event<A>? {
+    event = @held.pop_front() else try @printer.next()
+
+    // A blank line isn't indented, since that would be trailing whitespace.
+    if event is :new_line(_) and @line_is_blank() { :new_line(0) } else { event }
+  }
+}
+
+// Holds the events of a new line up to its first text, or up to its end if it has none.
+fn Layout.line_is_blank(edit self) -> Bool {
+  while @printer.next() is some(event) {
+    @held.push_back(event)
+    match event {
+      :text(_) => return false
+      :new_line(_) => return true
+      :begin(_) | :end(_) => {}
+    }
+  }
+
+  true
 }
 
 // Returns the events to loop over, for output of your own such as colours or HTML.

@@ -26,6 +26,11 @@ test "an annotation around nothing still comes out" {
   expect tagged(group(annotate("a", if_broken(","))), 80) == "<a></a>"
 }
 
+test "indentation comes before an annotation, and an empty one leaves its line blank" {
+  expect tagged(nest(2, concat([line(), annotate("a", text("x"))])), 80) == "\n  <a>x</a>"
+  expect tagged(nest(2, concat([line(), annotate("a", empty()), line()])), 80) == "\n<a></a>\n"
+}
+
 unique type Handle { id: Int }
 
 test "an annotation needn't be copyable, even if its document is used twice" {

@@ -113,3 +113,12 @@ test "a group stays flat if the next two fit with one flat and one broken" {
   narrow_when_broken: Doc = group(if_broken("b", "wide"))
   expect shown(concat([pair("x", "y"), narrow_when_flat, narrow_when_broken]), 5) == "x yfb"
 }
+
+test "a blank line isn't indented" {
+  expect shown(nest(2, concat([text("a"), hard_line(), hard_line(), text("b")]))) == "a\n\n  b"
+  expect shown(nest(2, concat([text("a"), hard_line(), text(""), if_broken("")]))) == "a\n"
+}
+
+test "whitespace in text is kept, even at the end of a line" {
+  expect shown(nest(2, concat([text("a "), hard_line(), text(" ")]))) == "a \n   "
+}

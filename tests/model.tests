@@ -6,6 +6,9 @@ import random
 import unicode
 import ./shapes { Shape, Width, busy_shape, doc_of }
 
+// Stands for a space of indentation until the end, so that it can be removed from blank lines.
+const indent_mark = "_"
+
 data Task { shape: read Shape, indent: Int, is_flat: Bool }
 
 // `done` counts the tasks that have been carried out, which tells one group from another.
@@ -21,7 +24,7 @@ fn Model.print(edit self, state: State, is_trial: Bool) -> Text {
     if is_trial and (out.has('\n') or columns(out) > @width) { break }
 
     done += 1
-    new_line = "\n" + " ".repeat(task.indent)
+    new_line = "\n" + indent_mark.repeat(task.indent)
     match task.shape {
       :word(word) => out.add(word.text)
       :if_broken(broken, flat) => out.add(if task.is_flat { flat.text } else { broken.text })
@@ -70,7 +73,11 @@ fn columns(text: Str) -> Int { unicode.display_width(text) }
 
 fn modeled(shape: Shape, width: Int) -> Text {
   var model = Model { width }
-  model.print(State { out: "", tasks: [Task { shape, indent: 0, is_flat: false }] }, false)
+  out = model.print(State { out: "", tasks: [Task { shape, indent: 0, is_flat: false }] }, false)
+  out.split('\n')
+    .map(line => if line.trim_chars(indent_mark).is_empty() { "" } else { line })
+    .join("\n")
+    .replace(indent_mark, " ")
 }
 
 test "generated documents are laid out as the model does" (shape: Shape, width: Width) {
