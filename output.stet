@@ -53,16 +53,49 @@ pub fn Doc.layout(
 pub fn Doc.render(self, width: Int, take measure: fn(Str) -> Int = unicode.display_width) -> Text {
   indent_unit = Ruler.new(measure).indent_unit()
   var out = ""
+  for event in @layout(width, measure) { write(edit out, event, indent_unit) }
+  out
+}
+
+// An annotation, and the bytes `start..end` of the output that it covers.
+pub data Span<A: Owned> { annotation: A, start: Size, end: Size }
+
+// Text and its annotations. The spans are in the order that they begin, outermost first.
+pub data Annotated<A: Owned> { text: Text, spans: List<Span<A>> }
+
+// Returns the same text as `render`, along with where each annotation ended up.
+pub fn Doc.render_annotated<A: Owned + Copy>(
+  self,
+  width: Int,
+  take measure: fn(Str) -> Int = unicode.display_width,
+) -> Annotated<A> {
+  indent_unit = Ruler.new(measure).indent_unit()
+  var out = "", spans = List<Span<A>>(), open_spans = List<Int>()
   for event in @layout(width, measure) {
-    match event {
-      :text(content) => out.add(content)
-      :new_line(indent) => {
-        out.push('\n')
-        for _ in 0..indent / indent_unit { out.push(' ') }
-      }
-      :begin(_) | :end(_) => {}
+    write(edit out, event, indent_unit)
+    if event is :begin(annotation) {
+      open_spans.push(spans.size)
+      spans.push(Span { annotation, start: out.size, end: out.size })
+    } else if event is :end(_) {
+      spans[open_spans.pop() else panic("an annotation ended twice")].end = out.size
     }
   }
 
-  out
+  Annotated { text: out, spans }
+}
+
+// Returns the spans that cover the byte at `offset`, outermost first, as for a click on it.
+pub fn Annotated.spans_at<A: Owned + Copy>(self, offset: Int) -> List<Span<A>> {
+  @spans.filter(span => span.start <= offset < span.end)
+}
+
+fn write<A: Owned>(edit out: Text, event: Event<A>, indent_unit: Int) {
+  match event {
+    :text(content) => out.add(content)
+    :new_line(indent) => {
+      out.push('\n')
+      for _ in 0..indent / indent_unit { out.push(' ') }
+    }
+    :begin(_) | :end(_) => {}
+  }
 }

@@ -1,4 +1,4 @@
-import pretty { Doc, annotate, concat, empty, group, if_broken, line, nest, text }
+import pretty { Doc, Span, annotate, concat, empty, group, if_broken, line, nest, text }
 
 fn tagged(doc: Doc<Text>, width: Int) -> Text {
   var out = ""
@@ -42,4 +42,22 @@ test "an annotation needn't be copyable, even if its document is used twice" {
   }
 
   expect ids == [7, 7]
+}
+
+test "spans give each annotation's bytes, and find the terms under a click" {
+  left: Doc<Int> = annotate(2, text("α"))
+  doc: Doc<Int> =
+    annotate(1, nest(2, concat([left, line(), annotate(3, text("y")), annotate(4, empty())])))
+  shown = doc.render_annotated(80)
+  expect shown.text == "α\n  y"
+  expect shown.spans == [
+    Span { annotation: 1, start: 0, end: 6 },
+    Span { annotation: 2, start: 0, end: 2 },
+    Span { annotation: 3, start: 5, end: 6 },
+    Span { annotation: 4, start: 6, end: 6 },
+  ]
+
+  expect shown.spans_at(5).map(span => span.annotation) == [1, 3]
+  expect shown.spans_at(2).map(span => span.annotation) == [1]
+  expect shown.spans_at(each(-1, 6)).is_empty()
 }

@@ -46,13 +46,20 @@ fn rewritten(shape: Shape, change: fn(Shape) -> Shape) -> Shape {
   change(rebuilt)
 }
 
+fn without_conditionals(shape: Shape) -> Shape {
+  rewritten(shape, part => if part is :if_broken(_, _) { :line } else { part })
+}
+
+fn without_annotations(shape: Shape) -> Shape {
+  rewritten(shape, part => if part is :annotate(_, inner) { inner } else { part })
+}
+
 test "at every width, the same text comes out inside the same annotations" (
   seed: u32,
   width: Width,
 ) {
   var rng = random.new(seed)
-  shape =
-    rewritten(busy_shape(edit rng), part => if part is :if_broken(_, _) { :line } else { part })
+  shape = without_conditionals(busy_shape(edit rng))
   expect without_whitespace(marked(doc_of(shape), width))
     == without_whitespace(fixed_content(shape))
 }
@@ -60,7 +67,7 @@ test "at every width, the same text comes out inside the same annotations" (
 test "annotations don't affect the layout" (seed: u32, width: Width) {
   var rng = random.new(seed)
   shape = busy_shape(edit rng)
-  bare = rewritten(shape, part => if part is :annotate(_, inner) { inner } else { part })
+  bare = without_annotations(shape)
   covered = rewritten(shape, part => :annotate(0, part))
   expect doc_of(bare).render(width) == doc_of(shape).render(width)
   expect doc_of(covered).render(width) == doc_of(shape).render(width)
@@ -75,4 +82,25 @@ test "a concatenation can be regrouped" (seed: u32, width: Width) {
   expect marked(concat([concat([a, b]), c]), width) == expected
   expect marked(concat([a, concat([b, c])]), width) == expected
   expect marked(concat([empty(), a, concat([b]), c, empty()]), width) == expected
+}
+
+// What each annotation covers, in the order that they begin.
+fn covered_text(shape: Shape) -> List<(Int, Text)> {
+  match shape {
+    :concat(parts) => parts.flat_map(part => covered_text(part))
+    :nest(_, inner) | :align(inner) | :group(inner) => covered_text(inner)
+    :annotate(label, inner) =>
+      [(label, without_whitespace(fixed_content(without_annotations(inner))))] + covered_text(inner)
+    else => []
+  }
+}
+
+test "each span covers the text that its annotation was given" (seed: u32, width: Width) {
+  var rng = random.new(seed)
+  shape = without_conditionals(busy_shape(edit rng))
+  shown = doc_of(shape).render_annotated(width)
+  found =
+    shown.spans.map(span => (span.annotation, without_whitespace(shown.text[span.start..span.end])))
+  expect found == covered_text(shape)
+  expect shown.text == doc_of(shape).render(width)
 }
