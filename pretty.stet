@@ -2,7 +2,7 @@
 
 pub module
 
-part output
+part combinators, output
 
 import unicode
 import ./printer

@@ -1,0 +1,59 @@
+// Common shapes, built from the basic documents.
+
+part of pretty
+
+// Puts `separator` between each part and the next.
+pub fn join<A: Owned>(parts: [Doc<A>], separator: Doc<A>) -> Doc<A> {
+  var joined = List<Doc<A>>()
+  for at, part in parts {
+    if at > 0 { joined.push(separator) }
+    joined.push(part)
+  }
+
+  concat(joined)
+}
+
+// Puts the parts on one line with spaces between them if that fits, and otherwise one on each line.
+pub fn spread<A: Owned>(parts: [Doc<A>]) -> Doc<A> { group(join(parts, line())) }
+
+// Puts as many parts on each line as fit, with spaces between them. A part that doesn't fit whole
+// starts a new line, and only breaks if it doesn't fit there either.
+pub fn fill<A: Owned>(parts: [Doc<A>]) -> Doc<A> {
+  var filled = List<Doc<A>>()
+  for at, part in parts {
+    filled.push(if at == 0 { group(part) } else { group(concat([line(), group(part)])) })
+  }
+
+  concat(filled)
+}
+
+// Wraps prose. Each run of ASCII whitespace between two words becomes a space or a line break.
+pub fn paragraph<A: Owned>(prose: Str) -> Doc<A> { fill(prose.words().map(word => text<A>(word))) }
+
+// Indents the lines that start inside `doc` by `spaces` from the column where it begins.
+pub fn hang<A: Owned>(spaces: Int, doc: Doc<A>) -> Doc<A> { align(nest(spaces, doc)) }
+
+// Puts `body` between brackets on one line if that fits, and otherwise indents it on lines of its
+// own.
+pub fn bracket<A: Owned>(open: Doc<A>, body: Doc<A>, close: Doc<A>, spaces: Int = 2) -> Doc<A> {
+  group(concat([open, nest(spaces, concat([soft_line(), body])), soft_line(), close]))
+}
+
+// Prints `[a, b]` if that fits, and otherwise one item on each line. An empty list never breaks.
+pub fn comma_list<A: Owned>(
+  open: Str,
+  items: [Doc<A>],
+  close: Str,
+  spaces: Int = 2,
+  trailing_comma: Bool = false,
+) -> Doc<A> {
+  if items.is_empty() { return concat([text(open), text(close)]) }
+
+  body: Doc<A> = join(items, concat([text(","), line()]))
+  bracket(
+    text(open),
+    if trailing_comma { concat([body, if_broken(",")]) } else { body },
+    text(close),
+    spaces,
+  )
+}

@@ -1,0 +1,43 @@
+import pretty {
+  Doc, bracket, comma_list, concat, fill, hang, hard_line, join, paragraph, spread, text,
+}
+
+fn words(all: Str) -> List<Doc> { all.words().map(word => text(word)) }
+
+expect join(words("a b c"), text("+")).render(0) == "a+b+c"
+expect join(words("a"), text("+")).render(0) == "a"
+expect join(words(""), text("+")).render(0) == ""
+
+expect spread(words("a b c")).render(5) == "a b c"
+expect spread(words("a b c")).render(4) == "a\nb\nc"
+
+expect concat([text("> "), hang(1, spread(words("a b")))]).render(4) == "> a\n   b"
+
+expect bracket(text("("), spread(words("a b c")), text(")")).render(7) == "(a b c)"
+expect bracket(text("("), spread(words("a b c")), text(")"), 1).render(6) == "(\n a b c\n)"
+
+test "a paragraph has as many words on each line as fit" {
+  doc: Doc = paragraph(" one two\n\tthree   a interminable b ")
+  expect doc.render(7) == "one two\nthree a\ninterminable\nb"
+  expect doc.render(6) == "one\ntwo\nthree\na\ninterminable\nb"
+  expect paragraph(" ").render(6) == ""
+}
+
+test "fill moves a part to a new line before it breaks it" {
+  doc = fill([text("abc"), spread(words("d e f")), text("g")])
+  expect doc.render(9) == "abc d e f\ng"
+  expect doc.render(7) == "abc\nd e f g"
+  expect doc.render(4) == "abc\nd\ne\nf g"
+}
+
+test "a forced line in one part doesn't stop the others from filling" {
+  doc = fill(words("a b") + [join(words("c d"), hard_line())] + words("e f"))
+  expect doc.render(80) == "a b\nc\nd e f"
+}
+
+test "a list has its trailing comma only when it breaks" {
+  expect comma_list("[", words("a b"), "]", trailing_comma: true).render(6) == "[a, b]"
+  expect comma_list("[", words("a b"), "]", trailing_comma: true).render(5) == "[\n  a,\n  b,\n]"
+  expect comma_list("[", words("a b"), "]", spaces: 1).render(5) == "[\n a,\n b\n]"
+  expect comma_list("[", words(""), "]", trailing_comma: true).render(0) == "[]"
+}
