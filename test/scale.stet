@@ -1,0 +1,41 @@
+// Prints documents of a million parts, in the shapes that make a pretty printer overflow its stack
+// or take quadratic time. Either would stop this script from finishing.
+
+import pretty {
+  Doc, annotate, comma_list, concat, empty, fill, group, if_broken, line, nest, soft_line, text,
+}
+
+const count = 1_000_000
+
+data WrongOutput { name: Text, bytes: Int, lines: Int }
+
+fn check(name: Str, doc: Doc<Int>, width: Int, bytes: Int, lines: Int) {
+  start = Clock.monotonic()
+  out = doc.render(width)
+  Console.print("{name}: {Clock.monotonic() - start}")
+  found = WrongOutput { name, bytes: out.size, lines: out.count("\n") + 1 }
+  if found.bytes != bytes or found.lines != lines { fail found }
+}
+
+fn wrapped(core: Doc<Int>, wrap: fn(Doc<Int>) -> Doc<Int>) -> Doc<Int> {
+  var doc = core
+  for _ in 0..count { doc = wrap(doc) }
+  doc
+}
+
+fn main() {
+  x: Doc<Int> = text("x")
+  xs = List.filled(count, x)
+  check("a long list", comma_list("[", xs, "]"), 80, 5 * count + 2, count + 2)
+  check("a long list on one line", comma_list("[", xs, "]"), Int.max_value(), 3 * count, 1)
+  check("filled words", fill(xs), 80, 2 * count - 1, count / 40)
+  check("appended one at a time", wrapped(empty(), doc => concat([doc, x])), 80, count, 1)
+  check("nested annotations", wrapped(x, doc => annotate(1, nest(1, doc))), 80, 1, 1)
+
+  to_left = wrapped(x, doc => group(concat([doc, line(), x])))
+  check("groups nested to the left", to_left, 80, 2 * count + 1, count - 38)
+  check("the same, on a very wide page", to_left, count, 2 * count + 1, count / 2 + 2)
+  to_right = wrapped(x, doc => group(concat([x, line(), doc])))
+  check("groups nested to the right", to_right, 80, 2 * count + 1, count - 38)
+  check("the same, on a very wide page", to_right, count, 2 * count + 1, count / 2 + 2)
+}
