@@ -10,26 +10,34 @@ import ./ruler { Ruler }
 import ./tree { Line, Tree }
 
 // A document, whose annotations have the type A. It never changes, and a copy shares its memory.
-pub type Doc<A: Owned = ()> { tree: Frozen<Tree<A>>, has_forced_line: Bool }
+pub type Doc<A: Owned = ()> { tree: Frozen<Tree<A>>, choice: Choice }
 
-fn Doc.of(take tree: Tree<A>, has_forced_line: Bool = false) -> Doc<A> {
-  Doc { tree: Frozen.of(tree), has_forced_line }
+// What a group around a document would have to decide.
+type Choice =
+  // Nothing, since any lines and conditional text belong to groups inside it.
+  | nothing
+  | flat_or_broken
+  // Nothing, since it has a forced line.
+  | must_break
+
+fn Doc.of(take tree: Tree<A>, choice: Choice) -> Doc<A> { Doc { tree: Frozen.of(tree), choice } }
+
+fn Doc.of_line(kind: Line) -> Doc<A> {
+  Doc.of(:line(kind), if kind.is_forced { :must_break } else { :flat_or_broken })
 }
 
-fn Doc.of_line(kind: Line) -> Doc<A> { Doc.of(:line(kind), kind.is_forced) }
-
 // Prints nothing.
-pub fn empty<A: Owned>() -> Doc<A> { Doc.of(:sequence([])) }
+pub fn empty<A: Owned>() -> Doc<A> { Doc.of(:sequence([]), :nothing) }
 
 // Prints `content` exactly as it is. A newline in it starts a line with no indentation, and breaks
 // every group around it.
 pub fn text<A: Owned>(content: Str) -> Doc<A> {
-  if not content.has('\n') { return Doc.of(:text(content)) }
+  if not content.has('\n') { return Doc.of(:text(content), :nothing) }
 
   var parts = List<Doc<A>>()
   for piece in content.split('\n') {
     if not parts.is_empty() { parts.push(Doc.of_line(:verbatim)) }
-    parts.push(Doc.of(:text(piece)))
+    parts.push(Doc.of(:text(piece), :nothing))
   }
 
   concat(parts)
@@ -48,33 +56,39 @@ pub fn hard_line<A: Owned>() -> Doc<A> { Doc.of_line(:hard) }
 pub fn if_broken<A: Owned>(broken: Str, flat: Str = "") -> Doc<A> {
   require not broken.has('\n'), not flat.has('\n')
 
-  Doc.of(:conditional(broken, flat))
+  Doc.of(:conditional(broken, flat), :flat_or_broken)
 }
 
 // Prints the parts one after another.
 pub fn concat<A: Owned>(parts: [Doc<A>]) -> Doc<A> {
-  Doc.of(:sequence(parts.map(part => part.tree)), parts.any(part => part.has_forced_line))
+  Doc.of(:sequence(parts.map(part => part.tree)), choice_of_all(parts))
+}
+
+fn choice_of_all<A: Owned>(parts: [Doc<A>]) -> Choice {
+  if parts.any(part => part.choice is :must_break) { return :must_break }
+  if parts.any(part => part.choice is :flat_or_broken) { :flat_or_broken } else { :nothing }
 }
 
 // Indents the lines that start inside `doc` by `spaces` more. A negative number indents them less.
 pub fn nest<A: Owned>(spaces: Int, doc: Doc<A>) -> Doc<A> {
-  Doc.of(:indented(:by(spaces), doc.tree), doc.has_forced_line)
+  Doc.of(:indented(:by(spaces), doc.tree), doc.choice)
 }
 
 // Indents the lines that start inside `doc` to the column where it begins.
 pub fn align<A: Owned>(doc: Doc<A>) -> Doc<A> {
-  Doc.of(:indented(:to_column, doc.tree), doc.has_forced_line)
+  Doc.of(:indented(:to_column, doc.tree), doc.choice)
 }
 
 // Keeps `doc` on one line if it fits there, along with whatever has to follow it on that line.
 // Otherwise all of its own lines break, and each group inside it decides for itself. Whatever is
 // outside every group counts as broken.
 pub fn group<A: Owned>(doc: Doc<A>) -> Doc<A> {
-  // A forced line breaks this group and all those around it, which is the same as having none.
-  if doc.has_forced_line { doc } else { Doc.of(:group(doc.tree)) }
+  // A group that has to break is the same as none. So is one with nothing of its own to decide,
+  // since if it fits on one line, then so does each group inside it.
+  if doc.choice is :flat_or_broken { Doc.of(:group(doc.tree), :nothing) } else { doc }
 }
 
 // Attaches `annotation` to whatever `doc` prints. It has no effect on the layout.
 pub fn annotate<A: Owned>(take annotation: A, doc: Doc<A>) -> Doc<A> {
-  Doc.of(:annotated(annotation, doc.tree), doc.has_forced_line)
+  Doc.of(:annotated(annotation, doc.tree), doc.choice)
 }

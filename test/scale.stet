@@ -38,4 +38,10 @@ fn main() {
   to_right = wrapped(x, doc => group(concat([x, line(), doc])))
   check("groups nested to the right", to_right, 80, 2 * count + 1, count - 38)
   check("the same, on a very wide page", to_right, count, 2 * count + 1, count / 2 + 2)
+
+  // These have no width, so a line can hold any number of them.
+  too_long: Doc<Int> = text("y".repeat(100))
+  check("empty groups", concat(List.filled(count, group<Int>(empty()))), 80, 0, 1)
+  around_x = wrapped(group(concat([x, line(), x])), doc => group(annotate(1, doc)))
+  check("groups around one group", concat([around_x, too_long]), 80, 103, 2)
 }
