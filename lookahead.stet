@@ -20,6 +20,7 @@ type Entry<A: Owned> {
 // A token's position is the number of tokens before it in the document.
 pub type Lookahead<A: Owned> {
   walk: Walk<A>,
+  width: Int,
   pub readonly ruler: Ruler,
   queue: Deque<Entry<A>> = Deque(),
   // The position of the first token in the queue.
@@ -28,13 +29,16 @@ pub type Lookahead<A: Owned> {
   offset: Int = 0,
   // The positions of the groups whose ends haven't been read, outermost first.
   open_groups: List<Int> = [],
+  // The last place from which the rest of a line was found to overflow. Nested groups often end
+  // together, and this saves scanning past all of their ends for each one.
+  dead_end: Place? = none,
 }
 
 // A position, and the column that the line would have reached there.
 type Place { at: Int, column: Int }
 
-pub fn Lookahead.new(tree: Tree<A>, take ruler: Ruler) -> Lookahead<A> {
-  Lookahead { walk: Walk.new(tree), ruler }
+pub fn Lookahead.new(tree: Tree<A>, width: Int, take ruler: Ruler) -> Lookahead<A> {
+  Lookahead { walk: Walk.new(tree), width, ruler }
 }
 
 // Returns the next token, and leaves it in place.
@@ -49,20 +53,23 @@ pub fn Lookahead.advance(edit self) {
 }
 
 // Whether the group that `peek` returned can be flat, with no overflow on the line that it's on.
-pub fn Lookahead.group_fits(edit self, column: Int, width: Int) -> Bool {
-  @after_flat_group(Place { at: @start, column }, width) is some(end) and @rest_fits(end, width)
+pub fn Lookahead.group_fits(edit self, column: Int) -> Bool {
+  end = @after_flat_group(Place { at: @start, column }, @width) else return false
+  if @rest_fits(end) { return true }
+  @dead_end = end
+  false
 }
 
-// Returns the place just past a group that's printed flat, or none if that would overflow.
-fn Lookahead.after_flat_group(edit self, group: Place, width: Int) -> Place? {
+// Returns the place just past a group that's printed flat, or none if that would pass the limit.
+fn Lookahead.after_flat_group(edit self, group: Place, limit: Int) -> Place? {
   loop {
     Entry { offset, end, .. } = @queue[group.at - @start]
     if end is some(at) {
       column = group.column + (@queue[at - @start].offset - offset)
-      return if column <= width { Place { at: at + 1, column } } else { none }
+      return if column <= limit { Place { at: at + 1, column } } else { none }
     }
 
-    if group.column + (@offset - offset) > width { return none }
+    if group.column + (@offset - offset) > limit { return none }
     if not @read_token() { panic("a group has no end") }
   }
 }
@@ -70,13 +77,13 @@ fn Lookahead.after_flat_group(edit self, group: Place, width: Int) -> Place? {
 // Whether the line can end within the width. The groups around `from` are broken, and each one
 // after it may go either way. Breaking one usually ends the line sooner, so that's tried first, but
 // its conditional text may be narrower when it's flat.
-fn Lookahead.rest_fits(edit self, from: Place, width: Int) -> Bool {
+fn Lookahead.rest_fits(edit self, from: Place) -> Bool {
   // `entered` has the starts of the groups that `place` is in, which could still be flat instead.
   var place = from, entered = List<Place>()
   loop {
-    if place.column > width {
+    if @is_dead_end(place) {
       group = entered.pop() else return false
-      if @after_flat_group(group, width) is some(end) { place = end }
+      if @after_flat_group(group, @width) is some(end) { place = end }
       continue
     }
 
@@ -93,6 +100,11 @@ fn Lookahead.rest_fits(edit self, from: Place, width: Int) -> Bool {
       place = end
     }
   }
+}
+
+fn Lookahead.is_dead_end(self, place: Place) -> Bool {
+  place.column > @width
+    or (@dead_end is some(known) and known.at == place.at and known.column <= place.column)
 }
 
 // Reads the token at this position if it's the next unread one. Returns false at the document's

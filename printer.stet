@@ -13,7 +13,7 @@ pub type Event<A: Owned> =
   | begin(read A)
   | end(read A)
 
-pub type Printer<A: Owned> { tokens: Lookahead<A>, width: Int, cursor: Cursor = Cursor {} }
+pub type Printer<A: Owned> { tokens: Lookahead<A>, cursor: Cursor = Cursor {} }
 
 type Cursor {
   column: Int = 0,
@@ -25,14 +25,14 @@ type Cursor {
 }
 
 pub fn Printer.new(tree: Tree<A>, width: Int, take ruler: Ruler) -> Printer<A> {
-  Printer { tokens: Lookahead.new(tree, ruler), width }
+  Printer { tokens: Lookahead.new(tree, width, ruler) }
 }
 
 pub fn Printer.next(edit self) -> Event<A>? {
   loop {
     item = try @tokens.peek()
-    is_flat = @cursor.flat_depth > 0
-      or (item.token is :group and @tokens.group_fits(@cursor.column, @width))
+    is_flat =
+      @cursor.flat_depth > 0 or (item.token is :group and @tokens.group_fits(@cursor.column))
     @tokens.advance()
     if @cursor.print(item, is_flat, @tokens.ruler.indent_unit()) is some(event) { return event }
   }

@@ -44,4 +44,6 @@ fn main() {
   check("empty groups", concat(List.filled(count, group<Int>(empty()))), 80, 0, 1)
   around_x = wrapped(group(concat([x, line(), x])), doc => group(annotate(1, doc)))
   check("groups around one group", concat([around_x, too_long]), 80, 103, 2)
+  only_soft_lines = wrapped(x, doc => group(concat([soft_line(), doc])))
+  check("groups of soft lines", concat([only_soft_lines, too_long]), 80, count + 101, count + 1)
 }
