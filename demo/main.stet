@@ -12,6 +12,7 @@ table Kind | colour: Int | title: Str {
 }
 
 fn doc_of(term: Term) -> Doc<Kind> {
+  // allow(deep-input): The only term is the one in main.
   claim terminates
 
   match term {
@@ -27,7 +28,7 @@ fn doc_of(term: Term) -> Doc<Kind> {
     }
     :call(name, terms) => {
       arguments = comma_list("(", terms.map(inner => doc_of(inner)), ")", trailing_comma: true)
-      annotate(:call, concat([doc_of(:name(name)), arguments]))
+      annotate(:call, concat([annotate(:name, text(name)), arguments]))
     }
   }
 }
