@@ -32,15 +32,45 @@ pub type Token<A: Owned> =
   | begin(read A)
   | end(read A)
 
+// What a tree means. The claims describe every document by its tokens.
+pub spec fn tokens_of<A: Owned>(tree: Tree<A>) -> [Token<A>] {
+  match tree {
+    :text(text) => [:text(text)]
+    :conditional(broken, flat) => [:conditional(broken, flat)]
+    :line(line) => [:line(line)]
+    :sequence(trees) => tokens_of_all(trees)
+    :indented(indent, inner) => [:indent(indent)] + tokens_of(inner.value) + [:end_indent]
+    :group(inner) => [:group] + tokens_of(inner.value) + [:end_group]
+    :annotated(annotation, inner) =>
+      [:begin(annotation)] + tokens_of(inner.value) + [:end(annotation)]
+  }
+}
+
+pub spec fn tokens_of_all<A: Owned>(trees: [Frozen<Tree<A>>]) -> [Token<A>] {
+  if trees.is_empty() { [] } else { tokens_of(trees[0].value) + tokens_of_all(trees[1..]) }
+}
+
 // The walk keeps its own stack, since a document can be deeper than the call stack allows.
 pub type Walk<A: Owned> { steps: List<Step<A>> }
 
 type Step<A: Owned> = visit(read Tree<A>) | visit_all([Frozen<Tree<A>>]) | emit(Token<A>)
 
-pub fn Walk.new(tree: Tree<A>) -> Walk<A> { Walk { steps: [:visit(tree)] } }
+pub fn Walk.new(tree: Tree<A>) -> Walk<A> {
+  claim identical(result.remaining(), tokens_of(tree))
+
+  Walk { steps: [:visit(tree)] }
+}
 
 pub fn Walk.next(edit self) -> Token<A>? {
+  claim identical(
+    (old self).remaining(),
+    if result is some(token) { [token] + @remaining() } else { [] },
+  )
+  claim if result is none { @remaining().is_empty() }
+
   while @steps.pop() is some(step) {
+    invariant identical(@remaining(), (old self).remaining())
+
     match step {
       :emit(token) => return token
       :visit_all(trees) => {
@@ -69,4 +99,17 @@ pub fn Walk.next(edit self) -> Token<A>? {
   }
 
   none
+}
+
+pub spec fn Walk.remaining(self) -> [Token<A>] { tokens_of_steps(@steps) }
+
+spec fn tokens_of_steps<A: Owned>(steps: [Step<A>]) -> [Token<A>] {
+  step = steps.last() else return []
+  tokens: [Token<A>] = match step {
+    :visit(tree) => tokens_of(tree)
+    :visit_all(trees) => tokens_of_all(trees)
+    :emit(token) => [token]
+  }
+
+  tokens + tokens_of_steps(steps[..steps.size - 1])
 }
