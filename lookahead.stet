@@ -3,11 +3,20 @@
 // What's been read stays in a queue, with a running total of its width, as in Oppen's algorithm. So
 // each text is measured once, and a group that's nested in many others isn't scanned for each.
 
+part proofs/lookahead
+
 import ./ruler { Ruler }
-import ./tree { Token, Tree, Walk }
+import ./rules { columns_needed, token_width }
+import ./tree { Token, Tree, Walk, tokens_of }
 
 // A token, and its width in a flat group and in a broken one.
 pub data Measured<A: Owned> { token: Token<A>, flat: Int, broken: Int }
+
+pub spec fn Measured.measures(self, token: Token<A>, ruler: Ruler) -> Bool {
+  identical(@token, token)
+    and @flat == token_width(token, true, ruler)
+    and @broken == token_width(token, false, ruler)
+}
 
 type Entry<A: Owned> {
   item: Measured<A>,
@@ -20,7 +29,7 @@ type Entry<A: Owned> {
 // A token's position is the number of tokens before it in the document.
 pub type Lookahead<A: Owned> {
   walk: Walk<A>,
-  width: Int,
+  pub readonly width: Int,
   pub readonly ruler: Ruler,
   queue: Deque<Entry<A>> = Deque(),
   // The position of the first token in the queue.
@@ -32,28 +41,72 @@ pub type Lookahead<A: Owned> {
   // The last place from which the rest of a line was found to overflow. Nested groups often end
   // together, and this saves scanning past all of their ends for each one.
   dead_end: Place? = none,
+  // The whole document.
+  all: ProofOnly<List<Token<A>>>,
 }
+  claim 0 <= @start and @start + @queue.size <= @all.size
+  claim identical(@walk.remaining(), @all[@start + @queue.size..])
+  claim @offset == offset_at(@all, @start + @queue.size, @ruler)
+  claim every i, entry in @queue {
+    describes(entry, @all, @start + i, @start + @queue.size, @ruler)
+  }
+  claim every i, entry in @queue {
+    if entry.item.token is :group and entry.end is none { @open_groups.has(@start + i) }
+  }
+  claim are_open(@open_groups, @all, @start + @queue.size)
+  claim if @dead_end is some(place) { not fits_from(place, 0, @all, @width, @ruler) }
 
 // A position, and the column that the line would have reached there.
 type Place { at: Int, column: Int }
 
 pub fn Lookahead.new(tree: Tree<A>, width: Int, take ruler: Ruler) -> Lookahead<A> {
-  Lookahead { walk: Walk.new(tree), width, ruler }
+  claim identical(result.remaining(), tokens_of(tree))
+  claim result.width == width and identical(result.ruler, old ruler)
+
+  Lookahead { walk: Walk.new(tree), width, ruler, all: proof_only(tokens_of(tree)) }
+}
+
+// The tokens that `peek` has yet to return.
+pub spec fn Lookahead.remaining(self) -> [Token<A>] { @all[@start..] }
+
+// Whether `peek` has returned the next token.
+pub spec fn Lookahead.has_peeked(self) -> Bool { @queue.size > 0 }
+
+// Whether all that has changed since `before` is how far ahead it has read.
+pub spec fn Lookahead.only_read_since(self, before: Lookahead<A>) -> Bool {
+  identical(@all, before.all)
+    and @start == before.start
+    and @queue.size >= before.queue.size
+    and @width == before.width
+    and identical(@ruler, before.ruler)
 }
 
 // Returns the next token, and leaves it in place.
 pub fn Lookahead.peek(edit self) -> Measured<A>? {
+  claim @only_read_since(old self)
+  claim (result is none) == @remaining().is_empty()
+  claim if result is some(item) { @has_peeked() and item.measures(@remaining()[0], @ruler) }
+
   if @has_token(@start) { @queue[0].item } else { none }
 }
 
 // Drops the token that `peek` returned.
 pub fn Lookahead.advance(edit self) {
+  proved require @has_peeked()
+  claim identical(@remaining(), (old self).remaining()[1..])
+  claim @width == old @width and identical(@ruler, old @ruler)
+
   @queue.pop_front()
   @start += 1
 }
 
 // Whether the group that `peek` returned can be flat, with no overflow on the line that it's on.
 pub fn Lookahead.group_fits(edit self, column: Int) -> Bool {
+  proved require @has_peeked() and @remaining()[0] is :group
+  claim @only_read_since(old self)
+  claim result == (column + columns_needed(@remaining()[1..], 1, @ruler) <= @width)
+
+  proof skip_flat_group(@all, @start + 1, 1, @ruler)
   end = @after_flat_group(Place { at: @start, column }, @width) else return false
   if @rest_fits(end) { return true }
   @dead_end = end
@@ -62,13 +115,27 @@ pub fn Lookahead.group_fits(edit self, column: Int) -> Bool {
 
 // Returns the place just past a group that's printed flat, or none if that would pass the limit.
 fn Lookahead.after_flat_group(edit self, group: Place, limit: Int) -> Place? {
+  proved require @start <= group.at < @start + @queue.size and @all[group.at] is :group
+  spec after = group_end(old @all, group.at + 1)
+  spec flat_column = group.column
+    + offset_at(old @all, after, old @ruler)
+    - offset_at(old @all, group.at, old @ruler)
+  claim @only_read_since(old self) and identical(@dead_end, old @dead_end)
+  claim (result is none) == (flat_column > limit)
+  claim if result is some(place) {
+    place.at == after and place.column == flat_column and after <= @start + @queue.size
+  }
+
   loop {
+    invariant @only_read_since(old self) and identical(@dead_end, old @dead_end)
+
     Entry { offset, end, .. } = @queue[group.at - @start]
     if end is some(at) {
       column = group.column + (@queue[at - @start].offset - offset)
       return if column <= limit { Place { at: at + 1, column } } else { none }
     }
 
+    proof offsets_grow(@all, @start + @queue.size, after, @ruler)
     if group.column + (@offset - offset) > limit { return none }
     if not @read_token() { panic("a group has no end") }
   }
@@ -78,9 +145,32 @@ fn Lookahead.after_flat_group(edit self, group: Place, limit: Int) -> Place? {
 // after it may go either way. Breaking one usually ends the line sooner, so that's tried first, but
 // its conditional text may be narrower when it's flat.
 fn Lookahead.rest_fits(edit self, from: Place) -> Bool {
+  proved require @start <= from.at <= @start + @queue.size
+  claim @only_read_since(old self)
+  claim result == fits_from(from, 0, @all, @width, @ruler)
+
   // `entered` has the starts of the groups that `place` is in, which could still be flat instead.
   var place = from, entered = List<Place>()
   loop {
+    invariant @only_read_since(old self)
+    invariant @start <= place.at <= @start + @queue.size
+    invariant every group in entered {
+      @start <= group.at < @start + @queue.size and @all[group.at] is :group
+    }
+
+    invariant are_nested(entered, @all)
+    invariant if entered.last() is some(group) and not @is_dead_end(place) {
+      group_end(@all, place.at) == group_end(@all, group.at + 1)
+    }
+
+    invariant fits_from(from, 0, @all, @width, @ruler)
+      == (fits_from(place, 0, @all, @width, @ruler) or one_fits_flat(entered, @all, @width, @ruler))
+
+    proof if entered.last() is some(group) {
+      skip_flat_group(@all, group.at + 1, 1, @ruler)
+      leave_inner_groups(@all, group.at + 1, 1)
+    }
+
     if @is_dead_end(place) {
       group = entered.pop() else return false
       if @after_flat_group(group, @width) is some(end) { place = end }
@@ -109,10 +199,20 @@ fn Lookahead.is_dead_end(self, place: Place) -> Bool {
 
 // Reads the token at this position if it's the next unread one. Returns false at the document's
 // end.
-fn Lookahead.has_token(edit self, at: Int) -> Bool { at < @start + @queue.size or @read_token() }
+fn Lookahead.has_token(edit self, at: Int) -> Bool {
+  proved require @start <= at <= @start + @queue.size
+  claim @only_read_since(old self) and identical(@dead_end, old @dead_end)
+  claim result == (at < @all.size) and result == (at < @start + @queue.size)
+
+  at < @start + @queue.size or @read_token()
+}
 
 // Adds one token to the queue. Returns false at the document's end.
 fn Lookahead.read_token(edit self) -> Bool {
+  claim @only_read_since(old self) and identical(@dead_end, old @dead_end)
+  claim result == (@start + old @queue.size < @all.size)
+  claim @queue.size == old @queue.size + Int(result)
+
   token = @walk.next() else return false
   at = @start + @queue.size
   if token is :group { @open_groups.push(at) }
@@ -128,6 +228,7 @@ fn Lookahead.read_token(edit self) -> Bool {
 
 fn measured<A: Owned>(token: Token<A>, ruler: Ruler) -> Measured<A> {
   from token
+  claim result.measures(token, ruler)
 
   match token {
     :text(text) => {

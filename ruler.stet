@@ -8,7 +8,14 @@ pub fn Ruler.new(take measure: fn(Str) -> Int) -> Ruler {
 }
 
 pub fn Ruler.width_of(self, text: Str) -> Size {
+  claim result == @text_width(text)
+
   if text.is_empty() { 0 } else { checked(@measure(text)) }
+}
+
+// What `width_of` returns, with a value even where that would panic.
+pub spec fn Ruler.text_width(self, text: Str) -> Int {
+  if text.is_empty() { 0 } else { max(@measure(text), 0) }
 }
 
 // The width of one space of indentation. If spaces measure 0, nesting still has to indent.

@@ -1,0 +1,116 @@
+// The terms and lemmas that show that the lookahead's answers are those of `columns_needed`.
+
+part of lookahead
+
+// The flat width of the tokens before a position.
+spec fn offset_at<A: Owned>(all: [Token<A>], at: Int, ruler: Ruler) -> Int {
+  if at <= 0 or at > all.size { return 0 }
+  offset_at(all, at - 1, ruler) + token_width(all[at - 1], true, ruler)
+}
+
+// The position just past the end of the `depth` innermost groups around a position.
+spec fn groups_end<A: Owned>(all: [Token<A>], at: Int, depth: Int) -> Int {
+  decreases all.size - at
+  claim at <= result and (at > all.size or result <= all.size)
+
+  if depth <= 0 or at < 0 or at >= all.size { return at }
+  match all[at] {
+    :group => groups_end(all, at + 1, depth + 1)
+    :end_group => groups_end(all, at + 1, depth - 1)
+    else => groups_end(all, at + 1, depth)
+  }
+}
+
+spec fn group_end<A: Owned>(all: [Token<A>], at: Int) -> Int { groups_end(all, at, 1) }
+
+spec fn fits_from<A: Owned>(
+  place: Place,
+  flat_depth: Int,
+  all: [Token<A>],
+  width: Int,
+  ruler: Ruler,
+) -> Bool {
+  0 <= place.at <= all.size
+    and place.column + columns_needed(all[place.at..], flat_depth, ruler) <= width
+}
+
+// Whether an entry is right for the token at `at`, once the tokens before `unread` have been read.
+spec fn describes<A: Owned>(
+  entry: Entry<A>,
+  all: [Token<A>],
+  at: Int,
+  unread: Int,
+  ruler: Ruler,
+) -> Bool {
+  0 <= at < all.size
+    and entry.item.measures(all[at], ruler)
+    and entry.offset == offset_at(all, at, ruler)
+    and if entry.end is some(end) {
+      at < end < unread and all[end] is :end_group and group_end(all, at + 1) == end + 1
+    }
+}
+
+// Whether these are the groups around the position `unread`, outermost first.
+spec fn are_open<A: Owned>(groups: [Int], all: [Token<A>], unread: Int) -> Bool {
+  every i, group in groups {
+    0 <= group < unread and group_end(all, group + 1) == groups_end(all, unread, groups.size - i)
+  }
+}
+
+// Whether each of these groups is directly inside the one before.
+spec fn are_nested<A: Owned>(groups: [Place], all: [Token<A>]) -> Bool {
+  every i in 1..groups.size {
+    group_end(all, groups[i].at) == group_end(all, groups[i - 1].at + 1)
+  }
+}
+
+// Whether the line fits if one of these groups is flat.
+spec fn one_fits_flat<A: Owned>(
+  groups: [Place],
+  all: [Token<A>],
+  width: Int,
+  ruler: Ruler,
+) -> Bool {
+  group = groups.last() else return false
+  one_fits_flat(groups[..groups.size - 1], all, width, ruler)
+    or (0 <= group.at < all.size
+      and group.column + columns_needed(all[group.at + 1..], 1, ruler) <= width)
+}
+
+proof fn offsets_grow<A: Owned>(all: [Token<A>], from: Int, to: Int, ruler: Ruler) {
+  require 0 <= from <= to <= all.size
+  decreases to
+  claim offset_at(all, from, ruler) <= offset_at(all, to, ruler)
+
+  if from < to { offsets_grow(all, from, to - 1, ruler) }
+}
+
+// Flat groups can be stepped over, at the cost of their flat width.
+proof fn skip_flat_group<A: Owned>(all: [Token<A>], at: Int, depth: Int, ruler: Ruler) {
+  require 0 <= at <= all.size, depth >= 0
+  decreases all.size - at
+
+  spec end = groups_end(all, at, depth)
+  claim columns_needed(all[at..], depth, ruler)
+    == offset_at(all, end, ruler) - offset_at(all, at, ruler) + columns_needed(all[end..], 0, ruler)
+
+  if depth > 0 and at < all.size {
+    prove identical(all[at..][1..], all[at + 1..])
+    skip_flat_group(all, at + 1, depth - 1, ruler)
+    skip_flat_group(all, at + 1, depth, ruler)
+    skip_flat_group(all, at + 1, depth + 1, ruler)
+  }
+}
+
+// Groups end one at a time, innermost first.
+proof fn leave_inner_groups<A: Owned>(all: [Token<A>], at: Int, depth: Int) {
+  require 0 <= at <= all.size, depth >= 0
+  decreases all.size - at
+  claim groups_end(all, at, depth + 1) == group_end(all, groups_end(all, at, depth))
+
+  if depth > 0 and at < all.size {
+    leave_inner_groups(all, at + 1, depth - 1)
+    leave_inner_groups(all, at + 1, depth)
+    leave_inner_groups(all, at + 1, depth + 1)
+  }
+}
