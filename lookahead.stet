@@ -14,8 +14,8 @@ pub data Measured<A: Owned> { token: Token<A>, flat: Int, broken: Int }
 
 pub spec fn Measured.measures(self, token: Token<A>, ruler: Ruler) -> Bool {
   identical(@token, token)
-    and @flat == token_width(token, true, ruler)
-    and @broken == token_width(token, false, ruler)
+    and @flat == token_width(token, true, ruler.measure)
+    and @broken == token_width(token, false, ruler.measure)
 }
 
 type Entry<A: Owned> {
@@ -104,7 +104,7 @@ pub fn Lookahead.advance(edit self) {
 pub fn Lookahead.group_fits(edit self, column: Int) -> Bool {
   proved require @has_peeked() and @remaining()[0] is :group
   claim @only_read_since(old self)
-  claim result == (column + columns_needed(@remaining()[1..], 1, @ruler) <= @width)
+  claim result == (column + columns_needed(@remaining()[1..], 1, @ruler.measure) <= @width)
 
   proof skip_flat_group(@all, @start + 1, 1, @ruler)
   end = @after_flat_group(Place { at: @start, column }, @width) else return false

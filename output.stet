@@ -2,6 +2,8 @@
 
 part of pretty
 
+pub type Output<A> = rules.Output<A>
+
 // One piece of output. It's `:text(Str)`, `:new_line(indentation)`, or the `:begin(annotation)` or
 // `:end(annotation)` of an annotated part.
 pub type Event<A: Owned = ()> = printer.Event<A>
@@ -12,9 +14,26 @@ pub type Layout<A: Owned = ()> {
   // The events that were read to find out whether the current line is blank.
   held: Deque<Event<A>> = Deque(),
 }
+  claim every i, event in @held {
+    if event is :new_line(_) { i == @held.size - 1 }
+  }
+
+// The events that are still to come.
+internal spec fn Layout.remaining(self) -> [rules.Output<A>] {
+  rules.with_bare_blank_lines(@unread())
+}
+
+spec fn Layout.unread(self) -> [rules.Output<A>] {
+  @held.items().map(event => event.output()) + @printer.remaining()
+}
 
 pub Layout<A: Owned> is Iterator {
   fn next(edit self) -> Event<A>? {
+    claim identical(
+      (old self).remaining(),
+      if result is some(event) { [event.output()] + @remaining() } else { [] },
+    )
+
     event = @held.pop_front() else try @printer.next()
 
     // A blank line isn't indented, since that would be trailing whitespace.
@@ -24,7 +43,14 @@ pub Layout<A: Owned> is Iterator {
 
 // Holds the events of a new line up to its first text, or up to its end if it has none.
 fn Layout.line_is_blank(edit self) -> Bool {
+  proved require @held.is_empty()
+  claim identical(@unread(), (old self).unread()) and result == rules.starts_blank(@unread())
+
   while @printer.next() is some(event) {
+    invariant identical(@unread(), (old self).unread())
+    invariant every held in @held { held is :begin(_) | :end(_) }
+    invariant rules.starts_blank(@printer.remaining()) == rules.starts_blank((old self).unread())
+
     @held.push_back(event)
     match event {
       :text(_) => return false
@@ -45,6 +71,8 @@ pub fn Doc.layout(
   width: Int,
   take measure: fn(Str) -> Int = unicode.display_width,
 ) -> Layout<A> {
+  claim identical(result.remaining(), rules.layout_of(@tokens(), width, old measure))
+
   Layout { printer: printer.Printer.new(@tree.value, width, Ruler.new(measure)) }
 }
 

@@ -7,7 +7,8 @@ part combinators, output
 import unicode
 import ./printer
 import ./ruler { Ruler }
-import ./tree { Line, Tree }
+import ./rules
+import ./tree { Line, Token, Tree, tokens_of }
 
 // A document, whose annotations have the type A. It never changes, and a copy shares its memory.
 pub type Doc<A: Owned = ()> { tree: Frozen<Tree<A>>, choice: Choice }
@@ -19,6 +20,9 @@ type Choice =
   | flat_or_broken
   // Nothing, since it has a forced line.
   | must_break
+
+// What the claims know a document by. rules.stet says how tokens are laid out.
+internal spec fn Doc.tokens(self) -> [Token<A>] { tokens_of(@tree.value) }
 
 fn Doc.of(take tree: Tree<A>, choice: Choice) -> Doc<A> { Doc { tree: Frozen.of(tree), choice } }
 

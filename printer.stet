@@ -2,7 +2,8 @@
 
 import ./lookahead { Lookahead, Measured }
 import ./ruler { Ruler }
-import ./tree { Tree }
+import ./rules { Output, Page, output_of, page_after, printed }
+import ./tree { Tree, tokens_of }
 
 pub type Event<A: Owned> =
   // Text to print, which is never empty and has no newline.
@@ -12,6 +13,15 @@ pub type Event<A: Owned> =
   // An annotation covers the events between these two, which nest like brackets.
   | begin(read A)
   | end(read A)
+
+pub spec fn Event.output(self) -> Output<A> {
+  match self {
+    :text(text) => :text(text)
+    :new_line(indent) => :new_line(indent)
+    :begin(annotation) => :begin(annotation)
+    :end(annotation) => :end(annotation)
+  }
+}
 
 pub type Printer<A: Owned> { tokens: Lookahead<A>, cursor: Cursor = Cursor {} }
 
@@ -25,27 +35,46 @@ type Cursor {
 }
 
 pub fn Printer.new(tree: Tree<A>, width: Int, take ruler: Ruler) -> Printer<A> {
+  claim identical(result.remaining(), printed(tokens_of(tree), Page {}, width, old ruler.measure))
+
   Printer { tokens: Lookahead.new(tree, width, ruler) }
 }
 
+pub spec fn Printer.remaining(self) -> [Output<A>] {
+  printed(@tokens.remaining(), @cursor.page(), @tokens.width, @tokens.ruler.measure)
+}
+
+spec fn Cursor.page(self) -> Page {
+  Page { column: @column, indent: @indent, outer_indents: @outer_indents, flat_depth: @flat_depth }
+}
+
 pub fn Printer.next(edit self) -> Event<A>? {
+  claim identical(
+    (old self).remaining(),
+    if result is some(event) { [event.output()] + @remaining() } else { [] },
+  )
+  claim if result is none { @remaining().is_empty() }
+
   loop {
+    invariant identical(@remaining(), (old self).remaining())
+
     item = try @tokens.peek()
     is_flat =
       @cursor.flat_depth > 0 or (item.token is :group and @tokens.group_fits(@cursor.column))
     @tokens.advance()
-    if @cursor.print(item, is_flat, @tokens.ruler.indent_unit()) is some(event) { return event }
+    if @cursor.print(item, is_flat, @tokens.ruler) is some(event) { return event }
   }
 }
 
 // Moves past one token, and returns its event if it has one.
-fn Cursor.print<A: Owned>(
-  edit self,
-  item: Measured<A>,
-  is_flat: Bool,
-  indent_unit: Int,
-) -> Event<A>? {
+fn Cursor.print<A: Owned>(edit self, item: Measured<A>, is_flat: Bool, ruler: Ruler) -> Event<A>? {
   from item
+  proved require item.measures(item.token, ruler)
+  claim identical(@page(), page_after(item.token, is_flat, (old self).page(), ruler.measure))
+  claim identical(
+    output_of(item.token, is_flat, (old self).page()),
+    if result is some(event) { [event.output()] } else { [] },
+  )
 
   @column += if is_flat { item.flat } else { item.broken }
   match item.token {
@@ -59,7 +88,7 @@ fn Cursor.print<A: Owned>(
     :indent(indent) => {
       @outer_indents.push(@indent)
       @indent = match indent {
-        :by(spaces) => @indent + spaces * indent_unit
+        :by(spaces) => @indent + spaces * ruler.indent_unit()
         :to_column => @column
       }
     }

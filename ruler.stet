@@ -1,21 +1,21 @@
 // Measures text with the user's function.
 
-pub type Ruler { measure: fn(Str) -> Int, pub readonly space: Size }
+import ./rules { text_width }
+
+pub type Ruler { pub readonly measure: fn(Str) -> Int, pub readonly space: Size }
+  claim @space == text_width(" ", @measure)
 
 pub fn Ruler.new(take measure: fn(Str) -> Int) -> Ruler {
+  claim identical(result.measure, old measure)
+
   space = checked(measure(" "))
   Ruler { measure, space }
 }
 
 pub fn Ruler.width_of(self, text: Str) -> Size {
-  claim result == @text_width(text)
+  claim result == text_width(text, @measure)
 
   if text.is_empty() { 0 } else { checked(@measure(text)) }
-}
-
-// What `width_of` returns, with a value even where that would panic.
-pub spec fn Ruler.text_width(self, text: Str) -> Int {
-  if text.is_empty() { 0 } else { max(@measure(text), 0) }
 }
 
 // The width of one space of indentation. If spaces measure 0, nesting still has to indent.

@@ -1,24 +1,43 @@
 // The rules of layout, stated plainly over a list of tokens. None of this runs. The printer and its
 // lookahead are proved to agree with it.
 
-import ./ruler { Ruler }
 import ./tree { Token }
 
+// An event, with no limit on its indentation.
+pub spec type Output<A: Owned> = text(Str) | new_line(Int) | begin(read A) | end(read A)
+
+// The state of the page between two tokens.
+pub spec data Page {
+  column: Int = 0,
+  indent: Int = 0,
+  outer_indents: List<Int> = [],
+  flat_depth: Int = 0,
+}
+
+// The package panics if a measure is negative, so the `max` only gives this a value everywhere.
+pub spec fn text_width(text: Str, measure: fn(Str) -> Int) -> Int {
+  if text.is_empty() { 0 } else { max(measure(text), 0) }
+}
+
 // The width of what a token prints in a flat group, or in a broken one.
-pub spec fn token_width<A: Owned>(token: Token<A>, is_flat: Bool, ruler: Ruler) -> Int {
+pub spec fn token_width<A: Owned>(token: Token<A>, is_flat: Bool, measure: fn(Str) -> Int) -> Int {
   claim result >= 0
 
   match token {
-    :text(text) => ruler.text_width(text)
-    :conditional(broken, flat) => ruler.text_width(if is_flat { flat } else { broken })
-    :line(:space) => if is_flat { ruler.space } else { 0 }
+    :text(text) => text_width(text, measure)
+    :conditional(broken, flat) => text_width(if is_flat { flat } else { broken }, measure)
+    :line(:space) => if is_flat { text_width(" ", measure) } else { 0 }
     else => 0
   }
 }
 
 // The fewest columns in which the current line can end, when the tokens start inside `flat_depth`
 // flat groups. A group that hasn't begun may be flat or broken.
-pub spec fn columns_needed<A: Owned>(tokens: [Token<A>], flat_depth: Int, ruler: Ruler) -> Int {
+pub spec fn columns_needed<A: Owned>(
+  tokens: [Token<A>],
+  flat_depth: Int,
+  measure: fn(Str) -> Int,
+) -> Int {
   claim result >= 0
 
   token = tokens.first() else return 0
@@ -26,9 +45,115 @@ pub spec fn columns_needed<A: Owned>(tokens: [Token<A>], flat_depth: Int, ruler:
   is_flat = flat_depth > 0
   match token {
     :line(_) if not is_flat => 0
-    :group if is_flat => columns_needed(rest, flat_depth + 1, ruler)
-    :group => min(columns_needed(rest, 1, ruler), columns_needed(rest, 0, ruler))
-    :end_group if is_flat => columns_needed(rest, flat_depth - 1, ruler)
-    else => token_width(token, is_flat, ruler) + columns_needed(rest, flat_depth, ruler)
+    :group if is_flat => columns_needed(rest, flat_depth + 1, measure)
+    :group => min(columns_needed(rest, 1, measure), columns_needed(rest, 0, measure))
+    :end_group if is_flat => columns_needed(rest, flat_depth - 1, measure)
+    else => token_width(token, is_flat, measure) + columns_needed(rest, flat_depth, measure)
+  }
+}
+
+// The whole layout of a document's tokens.
+pub spec fn layout_of<A: Owned>(
+  tokens: [Token<A>],
+  width: Int,
+  measure: fn(Str) -> Int,
+) -> [Output<A>] {
+  with_bare_blank_lines(printed(tokens, Page {}, width, measure))
+}
+
+// A group is flat if it's inside a flat one, or if the line can then end within the width.
+pub spec fn is_flat_at<A: Owned>(
+  tokens: [Token<A>],
+  page: Page,
+  width: Int,
+  measure: fn(Str) -> Int,
+) -> Bool {
+  page.flat_depth > 0
+    or (tokens.first() is some(:group)
+      and page.column + columns_needed(tokens[1..], 1, measure) <= width)
+}
+
+pub spec fn printed<A: Owned>(
+  tokens: [Token<A>],
+  page: Page,
+  width: Int,
+  measure: fn(Str) -> Int,
+) -> [Output<A>] {
+  token = tokens.first() else return []
+  is_flat = is_flat_at(tokens, page, width, measure)
+  output_of(token, is_flat, page)
+    + printed(tokens[1..], page_after(token, is_flat, page, measure), width, measure)
+}
+
+pub spec fn output_of<A: Owned>(token: Token<A>, is_flat: Bool, page: Page) -> [Output<A>] {
+  match token {
+    :text(text) => text_output(text)
+    :conditional(broken, flat) => text_output(if is_flat { flat } else { broken })
+    :line(:space) if is_flat => [:text(" ")]
+    :line(:soft) if is_flat => []
+    :line(:verbatim) => [:new_line(0)]
+    :line(_) => [:new_line(max(page.indent, 0))]
+    :begin(annotation) => [:begin(annotation)]
+    :end(annotation) => [:end(annotation)]
+    :indent(_) | :end_indent | :group | :end_group => []
+  }
+}
+
+pub spec fn text_output<A: Owned>(text: Str) -> [Output<A>] {
+  if text.is_empty() { [] } else { [:text(text)] }
+}
+
+pub spec fn page_after<A: Owned>(
+  token: Token<A>,
+  is_flat: Bool,
+  page: Page,
+  measure: fn(Str) -> Int,
+) -> Page {
+  outer = page.outer_indents
+  match token {
+    :group if is_flat => Page { ..page, flat_depth: page.flat_depth + 1 }
+    :end_group if is_flat => Page { ..page, flat_depth: page.flat_depth - 1 }
+    :indent(:by(spaces)) => Page {
+      ..page,
+      indent: page.indent + spaces * max(text_width(" ", measure), 1),
+      outer_indents: outer + [page.indent],
+    }
+    :indent(:to_column) => Page {
+      ..page,
+      indent: page.column,
+      outer_indents: outer + [page.indent],
+    }
+    :end_indent if outer.size > 0 => Page {
+      ..page,
+      indent: outer[outer.size - 1],
+      outer_indents: outer[..outer.size - 1],
+    }
+    else => if output_of(token, is_flat, page).first() is some(:new_line(indent)) {
+      Page { ..page, column: indent }
+    } else {
+      Page { ..page, column: page.column + token_width(token, is_flat, measure) }
+    }
+  }
+}
+
+// Takes the indentation off each line that has no text.
+pub spec fn with_bare_blank_lines<A: Owned>(outputs: [Output<A>]) -> [Output<A>] {
+  output = outputs.first() else return []
+  rest = outputs[1..]
+  bare: Output<A> = if output is :new_line(_) and starts_blank(rest) {
+    :new_line(0)
+  } else {
+    output
+  }
+
+  [bare] + with_bare_blank_lines(rest)
+}
+
+pub spec fn starts_blank<A: Owned>(outputs: [Output<A>]) -> Bool {
+  output = outputs.first() else return true
+  match output {
+    :text(_) => false
+    :new_line(_) => true
+    :begin(_) | :end(_) => starts_blank(outputs[1..])
   }
 }

@@ -5,7 +5,7 @@ part of lookahead
 // The flat width of the tokens before a position.
 spec fn offset_at<A: Owned>(all: [Token<A>], at: Int, ruler: Ruler) -> Int {
   if at <= 0 or at > all.size { return 0 }
-  offset_at(all, at - 1, ruler) + token_width(all[at - 1], true, ruler)
+  offset_at(all, at - 1, ruler) + token_width(all[at - 1], true, ruler.measure)
 }
 
 // The position just past the end of the `depth` innermost groups around a position.
@@ -31,7 +31,7 @@ spec fn fits_from<A: Owned>(
   ruler: Ruler,
 ) -> Bool {
   0 <= place.at <= all.size
-    and place.column + columns_needed(all[place.at..], flat_depth, ruler) <= width
+    and place.column + columns_needed(all[place.at..], flat_depth, ruler.measure) <= width
 }
 
 // Whether an entry is right for the token at `at`, once the tokens before `unread` have been read.
@@ -74,7 +74,7 @@ spec fn one_fits_flat<A: Owned>(
   group = groups.last() else return false
   one_fits_flat(groups[..groups.size - 1], all, width, ruler)
     or (0 <= group.at < all.size
-      and group.column + columns_needed(all[group.at + 1..], 1, ruler) <= width)
+      and group.column + columns_needed(all[group.at + 1..], 1, ruler.measure) <= width)
 }
 
 proof fn offsets_grow<A: Owned>(all: [Token<A>], from: Int, to: Int, ruler: Ruler) {
@@ -91,8 +91,10 @@ proof fn skip_flat_group<A: Owned>(all: [Token<A>], at: Int, depth: Int, ruler: 
   decreases all.size - at
 
   spec end = groups_end(all, at, depth)
-  claim columns_needed(all[at..], depth, ruler)
-    == offset_at(all, end, ruler) - offset_at(all, at, ruler) + columns_needed(all[end..], 0, ruler)
+  claim columns_needed(all[at..], depth, ruler.measure)
+    == offset_at(all, end, ruler)
+      - offset_at(all, at, ruler)
+      + columns_needed(all[end..], 0, ruler.measure)
 
   if depth > 0 and at < all.size {
     prove identical(all[at..][1..], all[at + 1..])
