@@ -79,9 +79,17 @@ pub fn Doc.layout(
 // Returns the document as plain text, with no newline added at the end. Indentation is rounded
 // down to whole spaces.
 pub fn Doc.render(self, width: Int, take measure: fn(Str) -> Int = unicode.display_width) -> Text {
+  spec expected = rules.text_of(rules.layout_of(@tokens(), width, old measure), old measure)
+  claim result.bytes == expected
+
   indent_unit = Ruler.new(measure).indent_unit()
   var out = ""
-  for event in @layout(width, measure) { write(edit out, event, indent_unit) }
+  for event in @layout(width, measure) {
+    invariant out.bytes + rules.text_of(_rest.remaining(), old measure) == expected
+
+    write(edit out, event, indent_unit)
+  }
+
   out
 }
 
@@ -97,9 +105,14 @@ pub fn Doc.render_annotated<A: Owned + Copy>(
   width: Int,
   take measure: fn(Str) -> Int = unicode.display_width,
 ) -> Annotated<A> {
+  spec expected = rules.text_of(rules.layout_of(@tokens(), width, old measure), old measure)
+  claim result.text.bytes == expected
+
   indent_unit = Ruler.new(measure).indent_unit()
   var out = "", spans = List<Span<A>>(), open_spans = List<Int>()
   for event in @layout(width, measure) {
+    invariant out.bytes + rules.text_of(_rest.remaining(), old measure) == expected
+
     write(edit out, event, indent_unit)
     if event is :begin(annotation) {
       open_spans.push(spans.size)
@@ -118,6 +131,9 @@ pub fn Annotated.spans_at<A: Owned + Copy>(self, offset: Int) -> List<Span<A>> {
 }
 
 fn write<A: Owned>(edit out: Text, event: Event<A>, indent_unit: Int) {
+  require indent_unit > 0
+  claim out.bytes == (old out).bytes + rules.bytes_of(event.output(), indent_unit)
+
   match event {
     :text(content) => out.add(content)
     :new_line(indent) => {

@@ -157,3 +157,19 @@ pub spec fn starts_blank<A: Owned>(outputs: [Output<A>]) -> Bool {
     :begin(_) | :end(_) => starts_blank(outputs[1..])
   }
 }
+
+// A layout as plain text.
+pub spec fn text_of<A: Owned>(outputs: [Output<A>], measure: fn(Str) -> Int) -> [u8] {
+  output = outputs.first() else return []
+  bytes_of(output, max(text_width(" ", measure), 1)) + text_of(outputs[1..], measure)
+}
+
+pub spec fn bytes_of<A: Owned>(output: Output<A>, indent_unit: Int) -> [u8] {
+  require indent_unit > 0
+
+  match output {
+    :text(text) => text.bytes
+    :new_line(indent) => ['\n'] + repeated_byte(' ', max(indent / indent_unit, 0))
+    :begin(_) | :end(_) => []
+  }
+}
