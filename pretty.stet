@@ -8,13 +8,14 @@ import unicode
 import ./printer
 import ./ruler { Ruler }
 import ./rules
-import ./tree { Line, Token, Tree, tokens_of }
+import ./tree { Line, Token, Tree, tokens_of, tokens_of_all }
 
 // A document, whose annotations have the type A. It never changes, and a copy shares its memory.
-pub type Doc<A: Owned = ()> { tree: Frozen<Tree<A>>, choice: Choice }
+pub type Doc<A: Owned = ()> { tree: Frozen<Tree<A>>, internal readonly choice: Choice }
+  claim (@choice is :must_break) == has_forced_line(tokens_of(@tree.value))
 
 // What a group around a document would have to decide.
-type Choice =
+internal type Choice =
   // Nothing, since any lines and conditional text belong to groups inside it.
   | nothing
   | flat_or_broken
@@ -24,18 +25,36 @@ type Choice =
 // What the claims know a document by. rules.stet says how tokens are laid out.
 internal spec fn Doc.tokens(self) -> [Token<A>] { tokens_of(@tree.value) }
 
-fn Doc.of(take tree: Tree<A>, choice: Choice) -> Doc<A> { Doc { tree: Frozen.of(tree), choice } }
+internal spec fn joined_tokens<A: Owned>(parts: [Doc<A>]) -> [Token<A>] {
+  if parts.is_empty() { [] } else { parts[0].tokens() + joined_tokens(parts[1..]) }
+}
+
+spec fn has_forced_line<A: Owned>(tokens: [Token<A>]) -> Bool {
+  any token in tokens { token is :line(:hard | :verbatim) }
+}
+
+fn Doc.of(take tree: Tree<A>, choice: Choice) -> Doc<A> {
+  proved require (choice is :must_break) == has_forced_line(tokens_of(tree))
+
+  Doc { tree: Frozen.of(tree), choice }
+}
 
 fn Doc.of_line(kind: Line) -> Doc<A> {
   Doc.of(:line(kind), if kind.is_forced { :must_break } else { :flat_or_broken })
 }
 
 // Prints nothing.
-pub fn empty<A: Owned>() -> Doc<A> { Doc.of(:sequence([]), :nothing) }
+pub fn empty<A: Owned>() -> Doc<A> {
+  claim result.tokens().is_empty() and result.choice is :nothing
+
+  Doc.of(:sequence([]), :nothing)
+}
 
 // Prints `content` exactly as it is. A newline in it starts a line with no indentation, and breaks
 // every group around it.
 pub fn text<A: Owned>(content: Str) -> Doc<A> {
+  claim if not content.has('\n') { identical(result.tokens(), [:text(content)]) }
+
   if not content.has('\n') { return Doc.of(:text(content), :nothing) }
 
   var parts = List<Doc<A>>()
@@ -48,24 +67,49 @@ pub fn text<A: Owned>(content: Str) -> Doc<A> {
 }
 
 // A space if its group stays on one line, and otherwise a line break.
-pub fn line<A: Owned>() -> Doc<A> { Doc.of_line(:space) }
+pub fn line<A: Owned>() -> Doc<A> {
+  claim identical(result.tokens(), [:line(:space)]) and result.choice is :flat_or_broken
+
+  Doc.of_line(:space)
+}
 
 // Nothing if its group stays on one line, and otherwise a line break.
-pub fn soft_line<A: Owned>() -> Doc<A> { Doc.of_line(:soft) }
+pub fn soft_line<A: Owned>() -> Doc<A> {
+  claim identical(result.tokens(), [:line(:soft)]) and result.choice is :flat_or_broken
+
+  Doc.of_line(:soft)
+}
 
 // Always starts a new line, and breaks every group around it.
-pub fn hard_line<A: Owned>() -> Doc<A> { Doc.of_line(:hard) }
+pub fn hard_line<A: Owned>() -> Doc<A> {
+  claim identical(result.tokens(), [:line(:hard)])
+
+  Doc.of_line(:hard)
+}
 
 // Prints `broken` if its group breaks and `flat` if it doesn't, as for a trailing comma.
 pub fn if_broken<A: Owned>(broken: Str, flat: Str = "") -> Doc<A> {
   require not broken.has('\n'), not flat.has('\n')
+  claim identical(result.tokens(), [:conditional(broken, flat)])
+  claim result.choice is :flat_or_broken
 
   Doc.of(:conditional(broken, flat), :flat_or_broken)
 }
 
 // Prints the parts one after another.
 pub fn concat<A: Owned>(parts: [Doc<A>]) -> Doc<A> {
+  claim identical(result.tokens(), joined_tokens(parts))
+  claim result.choice == choice_of_all(parts)
+
+  proof joining_trees(parts)
   Doc.of(:sequence(parts.map(part => part.tree)), choice_of_all(parts))
+}
+
+proof fn joining_trees<A: Owned>(parts: [Doc<A>]) {
+  claim identical(tokens_of_all(parts.map(part => part.tree)), joined_tokens(parts))
+  claim has_forced_line(joined_tokens(parts)) == parts.any(part => part.choice is :must_break)
+
+  if not parts.is_empty() { joining_trees(parts[1..]) }
 }
 
 fn choice_of_all<A: Owned>(parts: [Doc<A>]) -> Choice {
@@ -75,11 +119,17 @@ fn choice_of_all<A: Owned>(parts: [Doc<A>]) -> Choice {
 
 // Indents the lines that start inside `doc` by `spaces` more. A negative number indents them less.
 pub fn nest<A: Owned>(spaces: Int, doc: Doc<A>) -> Doc<A> {
+  claim identical(result.tokens(), [:indent(:by(spaces))] + doc.tokens() + [:end_indent])
+  claim result.choice == doc.choice
+
   Doc.of(:indented(:by(spaces), doc.tree), doc.choice)
 }
 
 // Indents the lines that start inside `doc` to the column where it begins.
 pub fn align<A: Owned>(doc: Doc<A>) -> Doc<A> {
+  claim identical(result.tokens(), [:indent(:to_column)] + doc.tokens() + [:end_indent])
+  claim result.choice == doc.choice
+
   Doc.of(:indented(:to_column, doc.tree), doc.choice)
 }
 
@@ -87,6 +137,12 @@ pub fn align<A: Owned>(doc: Doc<A>) -> Doc<A> {
 // Otherwise all of its own lines break, and each group inside it decides for itself. Whatever is
 // outside every group counts as broken.
 pub fn group<A: Owned>(doc: Doc<A>) -> Doc<A> {
+  claim if doc.choice is :flat_or_broken {
+    identical(result.tokens(), [:group] + doc.tokens() + [:end_group]) and result.choice is :nothing
+  } else {
+    identical(result, doc)
+  }
+
   // A group that has to break is the same as none. So is one with nothing of its own to decide,
   // since if it fits on one line, then so does each group inside it.
   if doc.choice is :flat_or_broken { Doc.of(:group(doc.tree), :nothing) } else { doc }
@@ -94,5 +150,8 @@ pub fn group<A: Owned>(doc: Doc<A>) -> Doc<A> {
 
 // Attaches `annotation` to whatever `doc` prints. It has no effect on the layout.
 pub fn annotate<A: Owned>(take annotation: A, doc: Doc<A>) -> Doc<A> {
+  claim identical(result.tokens(), [:begin(old annotation)] + doc.tokens() + [:end(old annotation)])
+  claim result.choice == doc.choice
+
   Doc.of(:annotated(annotation, doc.tree), doc.choice)
 }
