@@ -1,0 +1,77 @@
+// The laws that users rely on, stated about the real functions. This file is only here for its
+// proofs, and can't be imported.
+
+part proofs/laws
+
+import ./pretty { Doc }
+import ./rules {
+  Output, Page, columns_needed, is_flat_at, layout_of, output_of, page_after, printed, text_output,
+  text_width, with_bare_blank_lines,
+}
+import ./tree { Token }
+
+// Only a stored function can be passed on to `layout`.
+pub data Paper { width: Int, measure: fn(Str) -> Int }
+
+// At every width, the events are the document's own text and annotations, in order. All that's left
+// to choose is the whitespace at each line, and which side of each conditional text is printed.
+pub proof fn only_whitespace_and_conditional_text_vary(doc: Doc<Int>, paper: Paper) {
+  claim if doc.layout(paper.width, paper.measure) returns layout {
+    is_a_printing(layout.remaining(), doc.tokens())
+  }
+
+  printing_follows_tokens(doc.tokens(), Page {}, paper.width, paper.measure)
+}
+
+spec fn is_a_printing(outputs: [Output<Int>], tokens: [Token<Int>]) -> Bool {
+  decreases tokens.size
+
+  token = tokens.first() else return outputs.is_empty()
+  (may_print_nothing(token) and is_a_printing(outputs, tokens[1..]))
+    or (outputs.size > 0
+      and may_print(token, outputs[0])
+      and is_a_printing(outputs[1..], tokens[1..]))
+}
+
+spec fn may_print(token: Token<Int>, output: Output<Int>) -> Bool {
+  match (token, output) {
+    (:text(given), :text(text)) => text == given
+    (:conditional(broken, flat), :text(text)) => text == broken or text == flat
+    (:line(:space), :text(text)) => text == " "
+    (:line(_), :new_line(_)) => true
+    (:begin(given), :begin(annotation)) | (:end(given), :end(annotation)) => annotation == given
+    else => false
+  }
+}
+
+spec fn may_print_nothing(token: Token<Int>) -> Bool {
+  match token {
+    :text(text) => text.is_empty()
+    :conditional(broken, flat) => broken.is_empty() or flat.is_empty()
+    :line(line) => line is :soft
+    :begin(_) | :end(_) => false
+    :indent(_) | :end_indent | :group | :end_group => true
+  }
+}
+
+// Keeping a group on one line never makes that line overflow, whatever comes after the group.
+pub proof fn a_flat_group_never_overflows(
+  tokens: [Token<Int>],
+  page: Page,
+  width: Int,
+  measure: fn(Str) -> Int,
+) {
+  require page.flat_depth == 0 and is_flat_at(tokens, page, width, measure)
+  claim page.column + first_line_width(printed(tokens, page, width, measure), measure) <= width
+
+  a_line_that_can_fit_does(tokens, page, width, measure)
+}
+
+spec fn first_line_width(outputs: [Output<Int>], measure: fn(Str) -> Int) -> Int {
+  output = outputs.first() else return 0
+  match output {
+    :new_line(_) => 0
+    :text(text) => text_width(text, measure) + first_line_width(outputs[1..], measure)
+    :begin(_) | :end(_) => first_line_width(outputs[1..], measure)
+  }
+}
