@@ -3,10 +3,10 @@
 
 part proofs/laws
 
-import ./pretty { Doc }
+import ./pretty { Doc, align, annotate, concat, empty, group, joined_tokens, nest }
 import ./rules {
-  Output, Page, columns_needed, is_flat_at, layout_of, output_of, page_after, printed, text_output,
-  text_width, with_bare_blank_lines,
+  Output, starts_blank, text_of, Page, columns_needed, is_flat_at, layout_of, output_of, page_after,
+  printed, text_output, text_width, with_bare_blank_lines,
 }
 import ./tree { Token }
 
@@ -74,4 +74,74 @@ spec fn first_line_width(outputs: [Output<Int>], measure: fn(Str) -> Int) -> Int
     :text(text) => text_width(text, measure) + first_line_width(outputs[1..], measure)
     :begin(_) | :end(_) => first_line_width(outputs[1..], measure)
   }
+}
+
+// Two documents that nothing can tell apart, or that differ only in their annotations.
+spec fn are_alike(a: Doc<Int>, b: Doc<Int>, ignoring_annotations: Bool) -> Bool {
+  a.choice == b.choice
+    and if ignoring_annotations {
+      identical(bare_tokens(a.tokens()), bare_tokens(b.tokens()))
+    } else {
+      identical(a.tokens(), b.tokens())
+    }
+}
+
+spec fn bare_tokens(tokens: [Token<Int>]) -> [Token<Int>] {
+  tokens.filter(token => token is not :begin(_) | :end(_))
+}
+
+pub proof fn annotating_leaves_a_document_alike(annotation: Int, doc: Doc<Int>) {
+  claim are_alike(annotate(annotation, doc), doc, true)
+}
+
+// A run of parts can be made into one part, wherever it is and even if it's empty.
+pub proof fn regrouping_leaves_a_document_alike(
+  before: [Doc<Int>],
+  run: [Doc<Int>],
+  after: [Doc<Int>],
+) {
+  require before.size + run.size + after.size < 1 << 48
+  claim are_alike(concat(before + [concat(run)] + after), concat(before + run + after), false)
+
+  joining_splits(before, [concat(run)], after)
+  joining_splits(before, run, after)
+}
+
+// So those two laws hold at any depth in a larger document.
+pub proof fn alike_parts_make_alike_wholes(
+  a: Doc<Int>,
+  b: Doc<Int>,
+  ignoring_annotations: Bool,
+  number: Int,
+  before: [Doc<Int>],
+  after: [Doc<Int>],
+) {
+  require are_alike(a, b, ignoring_annotations), before.size + after.size < 1 << 48
+  claim are_alike(group(a), group(b), ignoring_annotations)
+  claim are_alike(nest(number, a), nest(number, b), ignoring_annotations)
+  claim are_alike(align(a), align(b), ignoring_annotations)
+  claim are_alike(annotate(number, a), annotate(number, b), ignoring_annotations)
+  claim are_alike(concat(before + [a] + after), concat(before + [b] + after), ignoring_annotations)
+
+  tokens_around(before, a, after)
+  tokens_around(before, b, after)
+}
+
+pub proof fn alike_documents_give_the_same_events(a: Doc<Int>, b: Doc<Int>, paper: Paper) {
+  require are_alike(a, b, false)
+  claim if a.layout(paper.width, paper.measure) returns first
+      and b.layout(paper.width, paper.measure) returns second {
+    identical(first.remaining(), second.remaining())
+  }
+}
+
+pub proof fn annotations_never_affect_the_layout(a: Doc<Int>, b: Doc<Int>, paper: Paper) {
+  require are_alike(a, b, true)
+  claim if a.render(paper.width, paper.measure) returns first
+      and b.render(paper.width, paper.measure) returns second {
+    first == second
+  }
+
+  text_ignores_annotations(a.tokens(), Page {}, paper.width, paper.measure)
+  text_ignores_annotations(b.tokens(), Page {}, paper.width, paper.measure)
 }

@@ -38,3 +38,79 @@ proof fn a_line_that_can_fit_does(
     }
   }
 }
+
+proof fn tokens_around(before: [Doc<Int>], doc: Doc<Int>, after: [Doc<Int>]) {
+  spec whole = joined_tokens(before + [doc] + after)
+  claim identical(whole, joined_tokens(before) + doc.tokens() + joined_tokens(after))
+  claim identical(
+    bare_tokens(whole),
+    bare_tokens(joined_tokens(before))
+      + bare_tokens(doc.tokens())
+      + bare_tokens(joined_tokens(after)),
+  )
+
+  joining_splits(before, [doc], after)
+}
+
+proof fn joining_splits(first: [Doc<Int>], second: [Doc<Int>], third: [Doc<Int>]) {
+  claim identical(
+    joined_tokens(first + second + third),
+    joined_tokens(first) + joined_tokens(second) + joined_tokens(third),
+  )
+
+  joining_appends(first, second)
+  joining_appends(first + second, third)
+}
+
+proof fn joining_appends(first: [Doc<Int>], second: [Doc<Int>]) {
+  claim identical(joined_tokens(first + second), joined_tokens(first) + joined_tokens(second))
+
+  if not first.is_empty() { joining_appends(first[1..], second) }
+}
+
+proof fn fitting_ignores_annotations(
+  tokens: [Token<Int>],
+  flat_depth: Int,
+  measure: fn(Str) -> Int,
+) {
+  claim columns_needed(bare_tokens(tokens), flat_depth, measure)
+    == columns_needed(tokens, flat_depth, measure)
+
+  if not tokens.is_empty() {
+    bare_tokens_step(tokens)
+    fitting_ignores_annotations(tokens[1..], flat_depth - 1, measure)
+    fitting_ignores_annotations(tokens[1..], flat_depth, measure)
+    fitting_ignores_annotations(tokens[1..], flat_depth + 1, measure)
+    fitting_ignores_annotations(tokens[1..], 0, measure)
+    fitting_ignores_annotations(tokens[1..], 1, measure)
+  }
+}
+
+proof fn bare_tokens_step(tokens: [Token<Int>]) {
+  require not tokens.is_empty()
+  claim if tokens[0] is :begin(_) | :end(_) {
+    identical(bare_tokens(tokens), bare_tokens(tokens[1..]))
+  } else {
+    identical(bare_tokens(tokens), [tokens[0]] + bare_tokens(tokens[1..]))
+  }
+}
+
+proof fn text_ignores_annotations(
+  tokens: [Token<Int>],
+  page: Page,
+  width: Int,
+  measure: fn(Str) -> Int,
+) {
+  spec whole = printed(tokens, page, width, measure)
+  spec bare = printed(bare_tokens(tokens), page, width, measure)
+  claim starts_blank(whole) == starts_blank(bare)
+  claim text_of(with_bare_blank_lines(whole), measure)
+    == text_of(with_bare_blank_lines(bare), measure)
+
+  if tokens.first() is some(token) {
+    bare_tokens_step(tokens)
+    fitting_ignores_annotations(tokens[1..], 1, measure)
+    after = page_after(token, is_flat_at(tokens, page, width, measure), page, measure)
+    text_ignores_annotations(tokens[1..], after, width, measure)
+  }
+}
