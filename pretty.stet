@@ -11,7 +11,10 @@ import ./rules
 import ./tree { Line, Token, Tree, tokens_of, tokens_of_all }
 
 // A document, whose annotations have the type A. It never changes, and a copy shares its memory.
-pub type Doc<A: Owned = ()> { tree: Frozen<Tree<A>>, internal readonly choice: Choice }
+pub type Doc<A: Owned = ()> {
+  internal readonly tree: Frozen<Tree<A>>,
+  internal readonly choice: Choice,
+}
   claim (@choice is :must_break) == has_forced_line(tokens_of(@tree.value))
 
 // What a group around a document would have to decide.

@@ -8,7 +8,7 @@ import ./rules {
   Output, starts_blank, text_of, Page, columns_needed, is_flat_at, layout_of, output_of, page_after,
   printed, text_output, text_width, with_bare_blank_lines,
 }
-import ./tree { Token }
+import ./tree { Token, Tree, tokens_of, tokens_of_all }
 
 // Only a stored function can be passed on to `layout`.
 pub data Paper { width: Int, measure: fn(Str) -> Int }
@@ -51,6 +51,28 @@ spec fn may_print_nothing(token: Token<Int>) -> Bool {
     :line(line) => line is :soft
     :begin(_) | :end(_) => false
     :indent(_) | :end_indent | :group | :end_group => true
+  }
+}
+
+// Each `:end` is for the latest annotation that's still open, and none is left open.
+pub proof fn annotations_are_properly_nested(doc: Doc<Int>, paper: Paper) {
+  claim if doc.layout(paper.width, paper.measure) returns layout {
+    are_nested(layout.remaining(), [])
+  }
+
+  tree_is_balanced(doc.tree.value, [], [])
+  printing_follows_tokens(doc.tokens(), Page {}, paper.width, paper.measure)
+  printing_keeps_nesting(layout_of(doc.tokens(), paper.width, paper.measure), doc.tokens(), [])
+}
+
+// `open` has the annotations that have begun, innermost first.
+spec fn are_nested(outputs: [Output<Int>], open: [Int]) -> Bool {
+  output = outputs.first() else return open.is_empty()
+  match output {
+    :begin(annotation) => are_nested(outputs[1..], [annotation] + open)
+    :end(annotation) =>
+      open.size > 0 and open[0] == annotation and are_nested(outputs[1..], open[1..])
+    :text(_) | :new_line(_) => are_nested(outputs[1..], open)
   }
 }
 
@@ -144,4 +166,11 @@ pub proof fn annotations_never_affect_the_layout(a: Doc<Int>, b: Doc<Int>, paper
 
   text_ignores_annotations(a.tokens(), Page {}, paper.width, paper.measure)
   text_ignores_annotations(b.tokens(), Page {}, paper.width, paper.measure)
+}
+
+// A generic function's claims are only proved for the calls that something makes.
+pub fn render_both_ways(doc: Doc<Int>, paper: Paper) -> (Text, Text) {
+  claim result.0 == result.1
+
+  (doc.render(paper.width, paper.measure), doc.render_annotated(paper.width, paper.measure).text)
 }

@@ -16,6 +16,56 @@ proof fn printing_follows_tokens(
   }
 }
 
+// `are_nested`, for tokens.
+spec fn are_balanced(tokens: [Token<Int>], open: [Int]) -> Bool {
+  token = tokens.first() else return open.is_empty()
+  match token {
+    :begin(annotation) => are_balanced(tokens[1..], [annotation] + open)
+    :end(annotation) =>
+      open.size > 0 and open[0] == annotation and are_balanced(tokens[1..], open[1..])
+    else => are_balanced(tokens[1..], open)
+  }
+}
+
+proof fn tree_is_balanced(tree: Tree<Int>, rest: [Token<Int>], open: [Int]) {
+  claim are_balanced(tokens_of(tree) + rest, open) == are_balanced(rest, open)
+
+  if tree is :sequence(trees) { trees_are_balanced(trees, rest, open) }
+  if tree is :indented(_, inner) { tree_is_balanced(inner.value, [:end_indent] + rest, open) }
+  if tree is :group(inner) { tree_is_balanced(inner.value, [:end_group] + rest, open) }
+  if tree is :annotated(annotation, inner) {
+    tree_is_balanced(inner.value, [:end(annotation)] + rest, [annotation] + open)
+  }
+}
+
+proof fn trees_are_balanced(trees: [Frozen<Tree<Int>>], rest: [Token<Int>], open: [Int]) {
+  claim are_balanced(tokens_of_all(trees) + rest, open) == are_balanced(rest, open)
+
+  if not trees.is_empty() {
+    tree_is_balanced(trees[0].value, tokens_of_all(trees[1..]) + rest, open)
+    trees_are_balanced(trees[1..], rest, open)
+  }
+}
+
+proof fn printing_keeps_nesting(outputs: [Output<Int>], tokens: [Token<Int>], open: [Int]) {
+  decreases tokens.size
+  claim if is_a_printing(outputs, tokens) and are_balanced(tokens, open) {
+    are_nested(outputs, open)
+  }
+
+  if tokens.first() is some(token) {
+    printing_keeps_nesting(outputs, tokens[1..], open)
+    if not outputs.is_empty() {
+      printing_keeps_nesting(outputs[1..], tokens[1..], open)
+      if token is :begin(annotation) {
+        printing_keeps_nesting(outputs[1..], tokens[1..], [annotation] + open)
+      }
+
+      if not open.is_empty() { printing_keeps_nesting(outputs[1..], tokens[1..], open[1..]) }
+    }
+  }
+}
+
 proof fn a_line_that_can_fit_does(
   tokens: [Token<Int>],
   page: Page,
