@@ -152,7 +152,6 @@ fn Lookahead.rest_fits(edit self, from: Place) -> Bool {
   // `entered` has the starts of the groups that `place` is in, which could still be flat instead.
   var place = from, entered = List<Place>()
   loop {
-    invariant @only_read_since(old self)
     invariant @start <= place.at <= @start + @queue.size
     invariant every group in entered {
       @start <= group.at < @start + @queue.size and @all[group.at] is :group

@@ -98,8 +98,6 @@ proof fn tokens_around(before: [Doc<Int>], doc: Doc<Int>, after: [Doc<Int>]) {
       + bare_tokens(doc.tokens())
       + bare_tokens(joined_tokens(after)),
   )
-
-  joining_splits(before, [doc], after)
 }
 
 proof fn joining_splits(first: [Doc<Int>], second: [Doc<Int>], third: [Doc<Int>]) {
@@ -107,15 +105,6 @@ proof fn joining_splits(first: [Doc<Int>], second: [Doc<Int>], third: [Doc<Int>]
     joined_tokens(first + second + third),
     joined_tokens(first) + joined_tokens(second) + joined_tokens(third),
   )
-
-  joining_appends(first, second)
-  joining_appends(first + second, third)
-}
-
-proof fn joining_appends(first: [Doc<Int>], second: [Doc<Int>]) {
-  claim identical(joined_tokens(first + second), joined_tokens(first) + joined_tokens(second))
-
-  if not first.is_empty() { joining_appends(first[1..], second) }
 }
 
 proof fn fitting_ignores_annotations(
@@ -127,7 +116,6 @@ proof fn fitting_ignores_annotations(
     == columns_needed(tokens, flat_depth, measure)
 
   if not tokens.is_empty() {
-    bare_tokens_step(tokens)
     fitting_ignores_annotations(tokens[1..], flat_depth - 1, measure)
     fitting_ignores_annotations(tokens[1..], flat_depth, measure)
     fitting_ignores_annotations(tokens[1..], flat_depth + 1, measure)

@@ -97,7 +97,6 @@ proof fn skip_flat_group<A: Owned>(all: [Token<A>], at: Int, depth: Int, ruler: 
       + columns_needed(all[end..], 0, ruler.measure)
 
   if depth > 0 and at < all.size {
-    prove identical(all[at..][1..], all[at + 1..])
     skip_flat_group(all, at + 1, depth - 1, ruler)
     skip_flat_group(all, at + 1, depth, ruler)
     skip_flat_group(all, at + 1, depth + 1, ruler)
