@@ -127,6 +127,9 @@ fn Lookahead.after_flat_group(edit self, group: Place, limit: Int) -> Place? {
   }
 
   loop {
+    spec total = @all.size
+
+    decreases total - (@start + @queue.size)
     invariant @only_read_since(old self) and identical(@dead_end, old @dead_end)
 
     Entry { offset, end, .. } = @queue[group.at - @start]
@@ -152,11 +155,15 @@ fn Lookahead.rest_fits(edit self, from: Place) -> Bool {
   // `entered` has the starts of the groups that `place` is in, which could still be flat instead.
   var place = from, entered = List<Place>()
   loop {
+    spec total = @all.size
+
+    decreases (total - place.at, entered.size)
     invariant @start <= place.at <= @start + @queue.size
     invariant every group in entered {
       @start <= group.at < @start + @queue.size and @all[group.at] is :group
     }
 
+    invariant if entered.last() is some(group) { place.at <= group_end(@all, group.at + 1) }
     invariant are_nested(entered, @all)
     invariant if entered.last() is some(group) and not @is_dead_end(place) {
       group_end(@all, place.at) == group_end(@all, group.at + 1)

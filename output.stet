@@ -47,6 +47,7 @@ fn Layout.line_is_blank(edit self) -> Bool {
   claim identical(@unread(), (old self).unread()) and result == rules.starts_blank(@unread())
 
   while @printer.next() is some(event) {
+    decreases @printer.remaining().size
     invariant identical(@unread(), (old self).unread())
     invariant every held in @held { held is :begin(_) | :end(_) }
     invariant rules.starts_blank(@printer.remaining()) == rules.starts_blank((old self).unread())
@@ -85,6 +86,7 @@ pub fn Doc.render(self, width: Int, take measure: fn(Str) -> Int = unicode.displ
   indent_unit = Ruler.new(measure).indent_unit()
   var out = ""
   for event in @layout(width, measure) {
+    decreases _rest.remaining().size
     invariant out.bytes + rules.text_of(_rest.remaining(), old measure) == expected
 
     write(edit out, event, indent_unit)
@@ -111,6 +113,7 @@ pub fn Doc.render_annotated<A: Owned + Copy>(
   indent_unit = Ruler.new(measure).indent_unit()
   var out = "", spans = List<Span<A>>(), open_spans = List<Int>()
   for event in @layout(width, measure) {
+    decreases _rest.remaining().size
     invariant out.bytes + rules.text_of(_rest.remaining(), old measure) == expected
 
     write(edit out, event, indent_unit)

@@ -56,6 +56,7 @@ pub fn Printer.next(edit self) -> Event<A>? {
   claim if result is none { @remaining().is_empty() }
 
   loop {
+    decreases @tokens.remaining().size
     invariant identical(@remaining(), (old self).remaining())
 
     item = try @tokens.peek()

@@ -170,6 +170,7 @@ pub proof fn annotations_never_affect_the_layout(a: Doc<Int>, b: Doc<Int>, paper
 
 // A generic function's claims are only proved for the calls that something makes.
 pub fn render_both_ways(doc: Doc<Int>, paper: Paper) -> (Text, Text) {
+  claim terminates
   claim result.0 == result.1
 
   (doc.render(paper.width, paper.measure), doc.render_annotated(paper.width, paper.measure).text)

@@ -69,6 +69,7 @@ pub fn Walk.next(edit self) -> Token<A>? {
   claim if result is none { @remaining().is_empty() }
 
   while @steps.pop() is some(step) {
+    decreases work_left(@steps)
     invariant identical(@remaining(), (old self).remaining())
 
     match step {
@@ -112,4 +113,28 @@ spec fn tokens_of_steps<A: Owned>(steps: [Step<A>]) -> [Token<A>] {
   }
 
   tokens + tokens_of_steps(steps[..steps.size - 1])
+}
+
+// A bound on the steps that a walk can take before it next returns.
+spec fn work_left<A: Owned>(steps: [Step<A>]) -> Int {
+  claim result >= 0
+
+  step = steps.last() else return 0
+  work_left(steps[..steps.size - 1]) + match step {
+    :visit(tree) => work_in(tree)
+    :visit_all(trees) => work_in_all(trees)
+    :emit(_) => 1
+  }
+}
+
+spec fn work_in<A: Owned>(tree: Tree<A>) -> Int {
+  claim result > 0
+
+  if tree is :sequence(trees) { 1 + work_in_all(trees) } else { 1 }
+}
+
+spec fn work_in_all<A: Owned>(trees: [Frozen<Tree<A>>]) -> Int {
+  claim result > 0
+
+  if trees.is_empty() { 1 } else { 1 + work_in(trees[0].value) + work_in_all(trees[1..]) }
 }
