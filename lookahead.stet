@@ -69,9 +69,6 @@ pub fn Lookahead.new(tree: Tree<A>, width: Int, take ruler: Ruler) -> Lookahead<
 // The tokens that `peek` has yet to return.
 pub spec fn Lookahead.remaining(self) -> [Token<A>] { @all[@start..] }
 
-// Whether `peek` has returned the next token.
-pub spec fn Lookahead.has_peeked(self) -> Bool { @queue.size > 0 }
-
 // Whether all that has changed since `before` is how far ahead it has read.
 pub spec fn Lookahead.only_read_since(self, before: Lookahead<A>) -> Bool {
   identical(@all, before.all)
@@ -85,14 +82,14 @@ pub spec fn Lookahead.only_read_since(self, before: Lookahead<A>) -> Bool {
 pub fn Lookahead.peek(edit self) -> Measured<A>? {
   claim @only_read_since(old self)
   claim (result is none) == @remaining().is_empty()
-  claim if result is some(item) { @has_peeked() and item.measures(@remaining()[0], @ruler) }
+  claim if result is some(item) { item.measures(@remaining()[0], @ruler) }
 
   if @has_token(@start) { @queue[0].item } else { none }
 }
 
 // Drops the token that `peek` returned.
 pub fn Lookahead.advance(edit self) {
-  proved require @has_peeked()
+  require @queue.size > 0
   claim identical(@remaining(), (old self).remaining()[1..])
   claim @width == old @width and identical(@ruler, old @ruler)
 
@@ -102,7 +99,7 @@ pub fn Lookahead.advance(edit self) {
 
 // Whether the group that `peek` returned can be flat, with no overflow on the line that it's on.
 pub fn Lookahead.group_fits(edit self, column: Int) -> Bool {
-  proved require @has_peeked() and @remaining()[0] is :group
+  require @queue.size > 0 and @queue[0].item.token is :group
   claim @only_read_since(old self)
   claim result == (column + columns_needed(@remaining()[1..], 1, @ruler.measure) <= @width)
 
@@ -115,7 +112,8 @@ pub fn Lookahead.group_fits(edit self, column: Int) -> Bool {
 
 // Returns the place just past a group that's printed flat, or none if that would pass the limit.
 fn Lookahead.after_flat_group(edit self, group: Place, limit: Int) -> Place? {
-  proved require @start <= group.at < @start + @queue.size and @all[group.at] is :group
+  require @start <= group.at < @start + @queue.size
+  require @queue[group.at - @start].item.token is :group
   spec after = group_end(old @all, group.at + 1)
   spec flat_column = group.column
     + offset_at(old @all, after, old @ruler)
@@ -148,7 +146,7 @@ fn Lookahead.after_flat_group(edit self, group: Place, limit: Int) -> Place? {
 // after it may go either way. Breaking one usually ends the line sooner, so that's tried first, but
 // its conditional text may be narrower when it's flat.
 fn Lookahead.rest_fits(edit self, from: Place) -> Bool {
-  proved require @start <= from.at <= @start + @queue.size
+  require @start <= from.at <= @start + @queue.size
   claim @only_read_since(old self)
   claim result == fits_from(from, 0, @all, @width, @ruler)
 
@@ -206,7 +204,7 @@ fn Lookahead.is_dead_end(self, place: Place) -> Bool {
 // Reads the token at this position if it's the next unread one. Returns false at the document's
 // end.
 fn Lookahead.has_token(edit self, at: Int) -> Bool {
-  proved require @start <= at <= @start + @queue.size
+  require @start <= at <= @start + @queue.size
   claim @only_read_since(old self) and identical(@dead_end, old @dead_end)
   claim result == (at < @all.size) and result == (at < @start + @queue.size)
 

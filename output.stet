@@ -43,7 +43,7 @@ pub Layout<A: Owned> is Iterator {
 
 // Holds the events of a new line up to its first text, or up to its end if it has none.
 fn Layout.line_is_blank(edit self) -> Bool {
-  proved require @held.is_empty()
+  require @held.is_empty()
   claim identical(@unread(), (old self).unread()) and result == rules.starts_blank(@unread())
 
   while @printer.next() is some(event) {

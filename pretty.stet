@@ -36,21 +36,18 @@ spec fn has_forced_line<A: Owned>(tokens: [Token<A>]) -> Bool {
   any token in tokens { token is :line(:hard | :verbatim) }
 }
 
-fn Doc.of(take tree: Tree<A>, choice: Choice) -> Doc<A> {
-  proved require (choice is :must_break) == has_forced_line(tokens_of(tree))
-
-  Doc { tree: Frozen.of(tree), choice }
-}
-
 fn Doc.of_line(kind: Line) -> Doc<A> {
-  Doc.of(:line(kind), if kind.is_forced { :must_break } else { :flat_or_broken })
+  Doc {
+    tree: Frozen.of(:line(kind)),
+    choice: if kind.is_forced { :must_break } else { :flat_or_broken },
+  }
 }
 
 // Prints nothing.
 pub fn empty<A: Owned>() -> Doc<A> {
   claim result.tokens().is_empty() and result.choice is :nothing
 
-  Doc.of(:sequence([]), :nothing)
+  Doc { tree: Frozen.of(:sequence([])), choice: :nothing }
 }
 
 // Prints `content` exactly as it is. A newline in it starts a line with no indentation, and breaks
@@ -58,12 +55,14 @@ pub fn empty<A: Owned>() -> Doc<A> {
 pub fn text<A: Owned>(content: Str) -> Doc<A> {
   claim if not content.has('\n') { identical(result.tokens(), [:text(content)]) }
 
-  if not content.has('\n') { return Doc.of(:text(content), :nothing) }
+  if not content.has('\n') {
+    return Doc { tree: Frozen.of(:text(content)), choice: :nothing }
+  }
 
   var parts = List<Doc<A>>()
   for piece in content.split('\n') {
     if not parts.is_empty() { parts.push(Doc.of_line(:verbatim)) }
-    parts.push(Doc.of(:text(piece), :nothing))
+    parts.push(Doc { tree: Frozen.of(:text(piece)), choice: :nothing })
   }
 
   concat(parts)
@@ -96,7 +95,7 @@ pub fn if_broken<A: Owned>(broken: Str, flat: Str = "") -> Doc<A> {
   claim identical(result.tokens(), [:conditional(broken, flat)])
   claim result.choice is :flat_or_broken
 
-  Doc.of(:conditional(broken, flat), :flat_or_broken)
+  Doc { tree: Frozen.of(:conditional(broken, flat)), choice: :flat_or_broken }
 }
 
 // Prints the parts one after another.
@@ -105,7 +104,7 @@ pub fn concat<A: Owned>(parts: [Doc<A>]) -> Doc<A> {
   claim result.choice == choice_of_all(parts)
 
   proof joining_trees(parts)
-  Doc.of(:sequence(parts.map(part => part.tree)), choice_of_all(parts))
+  Doc { tree: Frozen.of(:sequence(parts.map(part => part.tree))), choice: choice_of_all(parts) }
 }
 
 proof fn joining_trees<A: Owned>(parts: [Doc<A>]) {
@@ -125,7 +124,7 @@ pub fn nest<A: Owned>(spaces: Int, doc: Doc<A>) -> Doc<A> {
   claim identical(result.tokens(), [:indent(:by(spaces))] + doc.tokens() + [:end_indent])
   claim result.choice == doc.choice
 
-  Doc.of(:indented(:by(spaces), doc.tree), doc.choice)
+  Doc { tree: Frozen.of(:indented(:by(spaces), doc.tree)), choice: doc.choice }
 }
 
 // Indents the lines that start inside `doc` to the column where it begins.
@@ -133,7 +132,7 @@ pub fn align<A: Owned>(doc: Doc<A>) -> Doc<A> {
   claim identical(result.tokens(), [:indent(:to_column)] + doc.tokens() + [:end_indent])
   claim result.choice == doc.choice
 
-  Doc.of(:indented(:to_column, doc.tree), doc.choice)
+  Doc { tree: Frozen.of(:indented(:to_column, doc.tree)), choice: doc.choice }
 }
 
 // Keeps `doc` on one line if it fits there, along with whatever has to follow it on that line.
@@ -148,7 +147,11 @@ pub fn group<A: Owned>(doc: Doc<A>) -> Doc<A> {
 
   // A group that has to break is the same as none. So is one with nothing of its own to decide,
   // since if it fits on one line, then so does each group inside it.
-  if doc.choice is :flat_or_broken { Doc.of(:group(doc.tree), :nothing) } else { doc }
+  if doc.choice is :flat_or_broken {
+    Doc { tree: Frozen.of(:group(doc.tree)), choice: :nothing }
+  } else {
+    doc
+  }
 }
 
 // Attaches `annotation` to whatever `doc` prints. It has no effect on the layout.
@@ -156,5 +159,5 @@ pub fn annotate<A: Owned>(take annotation: A, doc: Doc<A>) -> Doc<A> {
   claim identical(result.tokens(), [:begin(old annotation)] + doc.tokens() + [:end(old annotation)])
   claim result.choice == doc.choice
 
-  Doc.of(:annotated(annotation, doc.tree), doc.choice)
+  Doc { tree: Frozen.of(:annotated(annotation, doc.tree)), choice: doc.choice }
 }

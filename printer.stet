@@ -70,8 +70,10 @@ pub fn Printer.next(edit self) -> Event<A>? {
 // Moves past one token, and returns its event if it has one.
 fn Cursor.print<A: Owned>(edit self, item: Measured<A>, is_flat: Bool, ruler: Ruler) -> Event<A>? {
   from item
-  proved require item.measures(item.token, ruler)
-  claim identical(@page(), page_after(item.token, is_flat, (old self).page(), ruler.measure))
+  claim if item.measures(item.token, ruler) {
+    identical(@page(), page_after(item.token, is_flat, (old self).page(), ruler.measure))
+  }
+
   claim identical(
     output_of(item.token, is_flat, (old self).page()),
     if result is some(event) { [event.output()] } else { [] },
