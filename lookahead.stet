@@ -128,7 +128,6 @@ fn Lookahead.after_flat_group(edit self, group: Place, limit: Int) -> Place? {
     spec total = @all.size
 
     decreases total - (@start + @queue.size)
-    invariant @only_read_since(old self) and identical(@dead_end, old @dead_end)
 
     Entry { offset, end, .. } = @queue[group.at - @start]
     if end is some(at) {

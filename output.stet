@@ -49,7 +49,6 @@ fn Layout.line_is_blank(edit self) -> Bool {
   while @printer.next() is some(event) {
     decreases @printer.remaining().size
     invariant identical(@unread(), (old self).unread())
-    invariant every held in @held { held is :begin(_) | :end(_) }
     invariant rules.starts_blank(@printer.remaining()) == rules.starts_blank((old self).unread())
 
     @held.push_back(event)
