@@ -17,3 +17,14 @@
 5. Regrouping a concatenation never changes the result.
 6. A decision looks no further than the end of the current line.
 7. A long or deeply nested document prints without overflowing the stack.
+
+## Other rules
+- A line with no text isn't indented. Whitespace is never trimmed otherwise, so a flat `line` just
+  before a break leaves a space at the end of its line.
+- Conditional text follows the nearest group around it, and is broken outside every group.
+- A group that starts past the width breaks. Any width is allowed, even a negative one.
+- Indentation stops at the left margin, but nesting by -2 and then by 2 still cancels out.
+- An annotation that covers nothing still comes out, as an empty span. One that begins a line
+  begins after the indentation.
+- Lines end with LF, and none is added at the end of the output.
+- With a measure whose space is wider than 1, `render` rounds alignment down to whole spaces.

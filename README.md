@@ -1,3 +1,106 @@
 # pretty
 
-A width-aware pretty printer for Stet. SPEC.md says what it's for.
+A width-aware pretty printer for Stet. Describe a document once, and print it at any width. Each
+group stays on one line if it fits, and breaks otherwise.
+
+Add it to a program with `stet add PATH/TO/THIS/FOLDER local/pretty`.
+
+```stet
+import local/pretty { Doc, comma_list, concat, text }
+
+fn main() {
+  items: List<Doc> = [text("apples"), text("pears")]
+  doc = concat([text("buy"), comma_list("(", items, ")", trailing_comma: true)])
+  Console.print(doc.render(80))
+  Console.print(doc.render(12))
+}
+```
+```text
+buy(apples, pears)
+buy(
+  apples,
+  pears,
+)
+```
+
+## Documents
+| Call | What it prints |
+|-|-|
+| `text(s)`, `empty()` | The text exactly as it is, or nothing |
+| `concat(docs)` | One after another |
+| `group(doc)` | `doc` on one line if it fits, and otherwise with all of its own lines broken |
+| `line()`, `soft_line()` | A line break, or in a flat group a space or nothing |
+| `hard_line()` | A line break always, which breaks every group around it |
+| `if_broken(broken, flat = "")` | One text or the other, as its group went. Neither may have a newline |
+| `nest(spaces, doc)` | New lines indented by that much more, or less if it's negative |
+| `align(doc)`, `hang(spaces, doc)` | New lines indented to, or from, the column where `doc` begins |
+| `annotate(value, doc)` | `doc`, with a value of your own type attached |
+| `join(docs, separator)` | The separator between each and the next |
+| `spread(docs)` | All on one line, or one on each |
+| `fill(docs)`, `paragraph(prose)` | As many parts, or words, on each line as fit |
+| `bracket(open, body, close)` | On one line, or with the body indented on lines of its own |
+| `comma_list(open, docs, close)` | The same with commas, and a `trailing_comma` if you ask |
+
+A line that's outside every group breaks. Layout is greedy, so it may use more lines than it has
+to, and text that can't break still overflows. Documents never change, and are cheap to reuse.
+
+## Output
+| Call | What it returns |
+|-|-|
+| `doc.render(width)` | Plain text |
+| `doc.render_annotated(width)` | That `text`, and `spans` with the bytes that each annotation covers. `spans_at(offset)` finds those under a click |
+| `doc.layout(width)` | Events to loop over. Each is worked out when you ask for it, so you can stop early |
+
+```stet
+import local/pretty { Doc, annotate, spread, text }
+
+type Style = keyword | name
+
+fn main() {
+  // A variable that holds an annotated document needs its type written out.
+  doc: Doc<Style> = spread([annotate(:keyword, text("let")), annotate(:name, text("x"))])
+  var out = ""
+  for event in doc.layout(80) {
+    match event {
+      :text(content) => out.add(content)
+      :new_line(indent) => out.add("\n" + " ".repeat(indent))
+      :begin(style) => out.add("<{style}>")
+      :end(style) => out.add("</{style}>")
+    }
+  }
+
+  Console.print(out)
+}
+```
+```text
+<keyword>let</keyword> <name>x</name>
+```
+demo/main.stet prints an expression in colour, and finds the terms under a click.
+
+Width is counted in a terminal's columns, where a tab or other control character has none. To count
+another way, such as in pixels, pass a named `fn(Str) -> Int` after the width. It's given each piece
+of text separately, and a negative answer panics. The width and each `:new_line`'s indentation are
+then in its units, while `nest` still counts spaces.
+
+A million parts print in under a second, however deeply they're nested. Only the current line is
+read ahead. Time is quadratic in the number of groups between one possible line break and the next,
+which takes groups that have conditional text and no lines.
+
+## What's proved
+rules.stet states the layout plainly, and `layout`, `render` and the text of `render_annotated` are
+proved to give exactly that. The laws in proved.stet follow from it.
+- At every width, your text and annotations come out complete and in order. Only whitespace and
+  conditional text vary.
+- A group is flat exactly when its line can then end within the width, and that line doesn't
+  overflow. This leaves out a group that `group` drops, which is one with a forced line, or with no
+  line or conditional text of its own. That dropping those changes nothing is only tested.
+- Adding or removing annotations never changes the rendered text, and they come out properly nested.
+- Regrouping a concatenation, at any depth, never changes the events.
+- Rendering ends, if your measure does.
+
+The proofs are checked for `Int` annotations, and cover calls that don't panic. Indexes and overflow
+are checked at run time.
+
+These are only tested: how far it reads ahead, its speed, very deep documents, the positions of
+spans, newlines inside `text`, and everything in combinators.stet. Layout is also compared with a
+separate, slow model on generated documents.
