@@ -36,9 +36,21 @@ pub Layout<A: Owned> is Iterator {
 
     event = @held.pop_front() else try @printer.next()
 
+    // Without these steps the search is too long for an importer, which has no proofs/found.
+    prove identical((old self).unread(), [event.output()] + @unread())
+    proof first_output_comes_off(event.output(), @unread())
+
     // A blank line isn't indented, since that would be trailing whitespace.
     if event is :new_line(_) and @line_is_blank() { :new_line(0) } else { event }
   }
+}
+
+proof fn first_output_comes_off<A: Owned>(first: rules.Output<A>, rest: [rules.Output<A>]) {
+  spec is_bare = first is :new_line(_) and rules.starts_blank(rest)
+  claim identical(
+    rules.with_bare_blank_lines([first] + rest),
+    [if is_bare { :new_line(0) } else { first }] + rules.with_bare_blank_lines(rest),
+  )
 }
 
 // Holds the events of a new line up to its first text, or up to its end if it has none.

@@ -25,7 +25,12 @@ pub spec fn token_width<A: Owned>(token: Token<A>, is_flat: Bool, measure: fn(St
 
   match token {
     :text(text) => text_width(text, measure)
-    :conditional(broken, flat) => text_width(if is_flat { flat } else { broken }, measure)
+    // With the `if` inside one call, Stet fails any importer that has a claim of its own.
+    :conditional(broken, flat) => if is_flat {
+      text_width(flat, measure)
+    } else {
+      text_width(broken, measure)
+    }
     :line(:space) => if is_flat { text_width(" ", measure) } else { 0 }
     else => 0
   }
