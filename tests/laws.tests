@@ -2,7 +2,7 @@
 
 import pretty { Doc, concat, empty }
 import random
-import ./shapes { Shape, Width, busy_shape, doc_of }
+import ./shapes { Shape, Width, busy_shape, doc_of, rewritten }
 
 // Every event, with the annotations in brackets.
 fn marked(doc: Doc<Int>, width: Int) -> Text {
@@ -31,20 +31,6 @@ fn fixed_content(shape: Shape) -> Text {
 }
 
 fn without_whitespace(text: Str) -> Text { text.words().list().join("") }
-
-// Rebuilds a shape from the leaves up, with `change` applied to each part.
-fn rewritten(shape: Shape, change: fn(Shape) -> Shape) -> Shape {
-  rebuilt: Shape = match shape {
-    :concat(parts) => :concat(parts.map(part => rewritten(part, change)))
-    :nest(spaces, inner) => :nest(spaces, rewritten(inner, change))
-    :align(inner) => :align(rewritten(inner, change))
-    :group(inner) => :group(rewritten(inner, change))
-    :annotate(label, inner) => :annotate(label, rewritten(inner, change))
-    else => shape
-  }
-
-  change(rebuilt)
-}
 
 fn without_conditionals(shape: Shape) -> Shape {
   rewritten(shape, part => if part is :if_broken(_, _) { :line } else { part })

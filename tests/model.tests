@@ -2,14 +2,19 @@
 // the rest of that line, and keeps the attempt if the line fits. It shares no code with the
 // package.
 
+import pretty { Annotated, Span }
 import random
 import unicode
-import ./shapes { Shape, Width, busy_shape, doc_of }
+import ./shapes { Shape, Width, busy_shape, doc_of, rewritten }
 
 // Stands for a space of indentation until the end, so that it can be removed from blank lines.
 const indent_mark = "_"
 
-data Task { shape: read Shape, indent: Int, is_flat: Bool }
+// These stand where an annotation begins and ends. As control characters, they have no width.
+const begin_mark = "\u{2}"
+const end_mark = "\u{3}"
+
+data Task { shape: read Shape, indent: Int, is_flat: Bool, has_begun: Bool = false }
 
 // `done` counts the tasks that have been carried out, which tells one group from another.
 data State { out: Text, tasks: List<Task>, done: Int = 0 }
@@ -34,7 +39,11 @@ fn Model.print(edit self, state: State, is_trial: Bool) -> Text {
       :concat(parts) => for part in reverse parts { tasks.push(Task { ..task, shape: part }) }
       :nest(spaces, shape) => tasks.push(Task { ..task, shape, indent: task.indent + spaces })
       :align(shape) => tasks.push(Task { ..task, shape, indent: columns(last_line(out)) })
-      :annotate(_, shape) => tasks.push(Task { ..task, shape })
+      :annotate(_, _) if task.has_begun => out.add(end_mark)
+      :annotate(_, shape) => {
+        out.add(begin_mark)
+        tasks.extend([Task { ..task, has_begun: true }, Task { ..task, shape }])
+      }
       :group(shape) => {
         flat = Task { ..task, shape, is_flat: true }
         is_flat = task.is_flat
@@ -71,22 +80,72 @@ fn must_break(shape: Shape) -> Bool {
 fn last_line(text: Str) -> Str { text.cut_last('\n').1 else text }
 fn columns(text: Str) -> Int { unicode.display_width(text) }
 
-fn modeled(shape: Shape, width: Int) -> Text {
+fn modeled(shape: Shape, width: Int) -> Annotated<Int> {
   var model = Model { width }
   out = model.print(State { out: "", tasks: [Task { shape, indent: 0, is_flat: false }] }, false)
-  out.split('\n')
-    .map(line => if line.trim_chars(indent_mark).is_empty() { "" } else { line })
+  marked = out.split('\n')
+    .map(line => line.replace(indent_mark, if is_blank(line) { "" } else { " " }))
     .join("\n")
-    .replace(indent_mark, " ")
+  Annotated { text: unmarked(marked), spans: spans_in(marked, labels_of(shape)) }
+}
+
+fn is_blank(line: Str) -> Bool { unmarked(line).replace(indent_mark, "").is_empty() }
+fn unmarked(text: Str) -> Text { text.replace(begin_mark, "").replace(end_mark, "") }
+
+// A span runs from a begin mark to the first place where as many marks have ended as begun.
+fn spans_in(marked: Str, labels: [Int]) -> List<Span<Int>> {
+  var spans = List<Span<Int>>()
+  for start, byte in marked.bytes {
+    if byte != begin_mark[0] { continue }
+
+    var end = start + 1, depth = 1
+    while depth > 0 {
+      depth += Int(marked[end] == begin_mark[0]) - Int(marked[end] == end_mark[0])
+      end += 1
+    }
+
+    spans.push(Span {
+      annotation: labels[spans.size],
+      start: unmarked(marked[..start]).size,
+      end: unmarked(marked[..end]).size,
+    })
+  }
+
+  spans
+}
+
+// The annotations, in the order that they begin.
+fn labels_of(shape: Shape) -> List<Int> {
+  match shape {
+    :concat(parts) => parts.flat_map(part => labels_of(part))
+    :nest(_, inner) | :align(inner) | :group(inner) => labels_of(inner)
+    :annotate(label, inner) => [label] + labels_of(inner)
+    :word(_) | :if_broken(_, _) | :line | :soft_line | :hard_line => []
+  }
 }
 
 test "generated documents are laid out as the model does" (shape: Shape, width: Width) {
-  expect doc_of(shape).render(width) == modeled(shape, width)
+  expected = modeled(shape, width)
+  expect doc_of(shape).render(width) == expected.text
+  expect doc_of(shape).render_annotated(width) == expected
 }
 
 test "busy documents are laid out as the model does, at every width" {
   var rng = random.new(each(0..300))
   shape = busy_shape(edit rng)
   doc = doc_of(shape)
-  for width in 0..24 { expect doc.render(width) == modeled(shape, width) }
+  for width in 0..24 { expect doc.render(width) == modeled(shape, width).text }
+}
+
+test "with every part annotated, each span has exactly the model's bytes" (
+  seed: u32,
+  width: Width,
+) {
+  var rng = random.new(seed), label = 0
+  shape = rewritten(busy_shape(edit rng, 3), part => {
+    label += 1
+    :annotate(label, part)
+  })
+
+  expect doc_of(shape).render_annotated(width) == modeled(shape, width)
 }

@@ -44,6 +44,20 @@ pub fn doc_of(shape: Shape) -> Doc<Int> {
   }
 }
 
+// Rebuilds a shape from the leaves up, with `change` applied to each part.
+pub fn rewritten(shape: Shape, change: fn(Shape) -> Shape) -> Shape {
+  rebuilt: Shape = match shape {
+    :concat(parts) => :concat(parts.map(part => rewritten(part, change)))
+    :nest(spaces, inner) => :nest(spaces, rewritten(inner, change))
+    :align(inner) => :align(rewritten(inner, change))
+    :group(inner) => :group(rewritten(inner, change))
+    :annotate(label, inner) => :annotate(label, rewritten(inner, change))
+    else => shape
+  }
+
+  change(rebuilt)
+}
+
 // Stet's own generated shapes are mostly tiny. These have several groups to a line, and few forced
 // lines, so that most of their groups have a real decision to make.
 pub fn busy_shape(edit rng: random.Rng, depth: Int = 4) -> Shape {
