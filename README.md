@@ -82,9 +82,11 @@ another way, such as in pixels, pass a named `fn(Str) -> Int` after the width. I
 of text separately, and a negative answer panics. The width and each `:new_line`'s indentation are
 then in its units, while `nest` still counts spaces.
 
-A million parts print in under a second, however deeply they're nested. Only the current line is
-read ahead. Time is quadratic in the number of groups between one possible line break and the next,
-which takes groups that have conditional text and no lines.
+Only the current line is read ahead. Time is in proportion to the size of the document and of its
+output, however deeply it's nested, and a million parts take under a second. The exception is a
+group with conditional text before its first line, or with conditional text and no line. A decision
+that reaches such text searches the rest of its line, so thousands of them on one line can take
+quadratic time. A trailing comma comes after a line, and needs no search.
 
 ## What's proved
 rules.stet states the layout plainly, and `layout`, `render` and the text of `render_annotated` are

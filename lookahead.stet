@@ -2,6 +2,10 @@
 //
 // What's been read stays in a queue, with a running total of its width, as in Oppen's algorithm. So
 // each text is measured once, and a group that's nested in many others isn't scanned for each.
+//
+// What follows a group on its line is totaled in the same way, as far as the next *stop*. That's
+// a line, or conditional text with no line between it and the start of a group. Up to a stop, it
+// makes no difference which groups are flat, so only such text calls for a search.
 
 part proofs/lookahead
 
@@ -22,8 +26,11 @@ type Entry<A: Owned> {
   item: Measured<A>,
   // The flat width of all the tokens before this one.
   offset: Int,
-  // If this token begins a group whose end has been read, the position of that end.
-  end: Int? = none,
+  // Their broken width.
+  broken_offset: Int,
+  // A position to skip to, once it's been read. From the start of a group that's the group's end,
+  // and from the end of a group it's the next stop.
+  skip_to: Int? = none,
 }
 
 // A token's position is the number of tokens before it in the document.
@@ -36,10 +43,16 @@ pub type Lookahead<A: Owned> {
   start: Int = 0,
   // The flat width of all the tokens that have been read.
   offset: Int = 0,
+  // Their broken width.
+  broken_offset: Int = 0,
+  // Whether a group has begun since the last line that was read.
+  has_new_group: Bool = false,
   // The positions of the groups whose ends haven't been read, outermost first.
   open_groups: List<Int> = [],
-  // The last place from which the rest of a line was found to overflow. Nested groups often end
-  // together, and this saves scanning past all of their ends for each one.
+  // The positions of the ends of groups that have been read since the last stop.
+  recent_ends: List<Int> = [],
+  // The last place from which a search found the rest of a line to overflow. Nested groups often
+  // end together, and this saves searching past all of their ends for each one.
   dead_end: Place? = none,
   // The whole document.
   all: ProofOnly<List<Token<A>>>,
@@ -51,9 +64,15 @@ pub type Lookahead<A: Owned> {
     describes(entry, @all, @start + i, @start + @queue.size, @ruler)
   }
   claim every i, entry in @queue {
-    if entry.item.token is :group and entry.end is none { @open_groups.has(@start + i) }
+    if entry.item.token is :group and entry.skip_to is none { @open_groups.has(@start + i) }
+  }
+  claim every i, entry in @queue {
+    if entry.item.token is :end_group and entry.skip_to is none { @recent_ends.has(@start + i) }
   }
   claim are_open(@open_groups, @all, @start + @queue.size)
+  claim @broken_offset == broken_offset_at(@all, @start + @queue.size, @ruler)
+  claim @has_new_group == follows_new_group(@all, @start + @queue.size)
+  claim are_recent(@recent_ends, @all, @start + @queue.size)
   claim if @dead_end is some(place) { not fits_from(place, 0, @all, @width, @ruler) }
 
 // A position, and the column that the line would have reached there.
@@ -105,7 +124,8 @@ pub fn Lookahead.group_fits(edit self, column: Int) -> Bool {
 
   proof skip_flat_group(@all, @start + 1, 1, @ruler)
   end = @after_flat_group(Place { at: @start, column }, @width) else return false
-  if @rest_fits(end) { return true }
+  if @fits_by_totals(end) is some(fits) { return fits }
+  if @fits_by_search(end) { return true }
   @dead_end = end
   false
 }
@@ -124,13 +144,15 @@ fn Lookahead.after_flat_group(edit self, group: Place, limit: Int) -> Place? {
     place.at == after and place.column == flat_column and after <= @start + @queue.size
   }
 
+  claim if result is not none { after > group.at + 1 and @all[after - 1] is :end_group }
+
   loop {
     spec total = @all.size
 
     decreases total - (@start + @queue.size)
 
-    Entry { offset, end, .. } = @queue[group.at - @start]
-    if end is some(at) {
+    Entry { offset, skip_to, .. } = @queue[group.at - @start]
+    if skip_to is some(at) {
       column = group.column + (@queue[at - @start].offset - offset)
       return if column <= limit { Place { at: at + 1, column } } else { none }
     }
@@ -141,10 +163,37 @@ fn Lookahead.after_flat_group(edit self, group: Place, limit: Int) -> Place? {
   }
 }
 
+// Whether the line can end within the width, from just past the end of a group. It's none if the
+// line first gets to conditional text that a later group decides. This takes constant time, apart
+// from the tokens that it reads.
+fn Lookahead.fits_by_totals(edit self, from: Place) -> Bool? {
+  require @start < from.at <= @start + @queue.size
+  require @queue[from.at - 1 - @start].item.token is :end_group
+  claim @only_read_since(old self)
+  claim if result is some(fits) { fits == fits_from(from, 0, @all, @width, @ruler) }
+
+  loop {
+    spec total = @all.size
+
+    decreases total - (@start + @queue.size)
+
+    Entry { broken_offset, skip_to, .. } = @queue[from.at - 1 - @start]
+    proof run_has_one_width(@all, from.at, skip_to else (@start + @queue.size), 0, @ruler)
+    if skip_to is some(at) {
+      stop = @queue[at - @start]
+      if from.column + (stop.broken_offset - broken_offset) > @width { return false }
+      return if stop.item.token is :line(_) { true } else { none }
+    }
+
+    if from.column + (@broken_offset - broken_offset) > @width { return false }
+    if not @read_token() { return true }
+  }
+}
+
 // Whether the line can end within the width. The groups around `from` are broken, and each one
 // after it may go either way. Breaking one usually ends the line sooner, so that's tried first, but
 // its conditional text may be narrower when it's flat.
-fn Lookahead.rest_fits(edit self, from: Place) -> Bool {
+fn Lookahead.fits_by_search(edit self, from: Place) -> Bool {
   require @start <= from.at <= @start + @queue.size
   claim @only_read_since(old self)
   claim result == fits_from(from, 0, @all, @width, @ruler)
@@ -169,12 +218,18 @@ fn Lookahead.rest_fits(edit self, from: Place) -> Bool {
     invariant fits_from(from, 0, @all, @width, @ruler)
       == (fits_from(place, 0, @all, @width, @ruler) or one_fits_flat(entered, @all, @width, @ruler))
 
+    // The steps in this loop keep its proof short enough for an importer to find.
     proof if entered.last() is some(group) {
       skip_flat_group(@all, group.at + 1, 1, @ruler)
       leave_inner_groups(@all, group.at + 1, 1)
+      prove if entered.size > 1 {
+        group_end(@all, group_end(@all, group.at + 1))
+          == group_end(@all, entered[entered.size - 2].at + 1)
+      }
     }
 
     if @is_dead_end(place) {
+      prove not fits_from(place, 0, @all, @width, @ruler)
       group = entered.pop() else return false
       if @after_flat_group(group, @width) is some(end) { place = end }
       continue
@@ -183,8 +238,11 @@ fn Lookahead.rest_fits(edit self, from: Place) -> Bool {
     if not @has_token(place.at) { return true }
     item = @queue[place.at - @start].item
     if item.token is :line(_) { return true }
+    proof pass_one_token(@all, place.at, @ruler)
     if item.token is :group { entered.push(place) }
     place = Place { at: place.at + 1, column: place.column + item.broken }
+    prove fits_from(from, 0, @all, @width, @ruler)
+      == (fits_from(place, 0, @all, @width, @ruler) or one_fits_flat(entered, @all, @width, @ruler))
 
     // Both ways through a group meet at its end, and only the narrower one needs to go on.
     if item.token is :end_group
@@ -220,13 +278,39 @@ fn Lookahead.read_token(edit self) -> Bool {
   at = @start + @queue.size
   if token is :group { @open_groups.push(at) }
   if token is :end_group and @open_groups.pop() is some(group) and group >= @start {
-    @queue[group - @start].end = at
+    @queue[group - @start].skip_to = at
   }
 
+  if token is :end_group { @recent_ends.push(at) }
+  if token is :line(_) or (token is :conditional(_, _) and @has_new_group) {
+    set_skips(edit @queue, @start, @recent_ends, at)
+    @recent_ends.clear()
+  }
+
+  if token is :group | :line(_) { @has_new_group = token is :group }
+
   item = measured(token, @ruler)
-  @queue.push_back(Entry { item, offset: @offset })
+  @queue.push_back(Entry { item, offset: @offset, broken_offset: @broken_offset })
   @offset += item.flat
+  @broken_offset += item.broken
   true
+}
+
+// Has the entries at these positions skip to `target`, if they're still in the queue.
+fn set_skips<A: Owned>(edit queue: Deque<Entry<A>>, start: Int, positions: [Int], target: Int) {
+  claim queue.size == old queue.size
+  claim every i, entry in queue {
+    is_set_if(positions.has(start + i), entry, (old queue)[i], target)
+  }
+
+  for done, at in positions {
+    invariant queue.size == old queue.size
+    invariant every i, entry in queue {
+      is_set_if(positions[..done].has(start + i), entry, (old queue)[i], target)
+    }
+
+    if at >= start { queue[at - start].skip_to = target }
+  }
 }
 
 fn measured<A: Owned>(token: Token<A>, ruler: Ruler) -> Measured<A> {

@@ -8,6 +8,43 @@ spec fn offset_at<A: Owned>(all: [Token<A>], at: Int, ruler: Ruler) -> Int {
   offset_at(all, at - 1, ruler) + token_width(all[at - 1], true, ruler.measure)
 }
 
+// Their broken width.
+spec fn broken_offset_at<A: Owned>(all: [Token<A>], at: Int, ruler: Ruler) -> Int {
+  if at <= 0 or at > all.size { return 0 }
+  broken_offset_at(all, at - 1, ruler) + token_width(all[at - 1], false, ruler.measure)
+}
+
+// Whether a group begins between the last line and a position.
+spec fn follows_new_group<A: Owned>(all: [Token<A>], at: Int) -> Bool {
+  if at <= 0 or at > all.size or all[at - 1] is :line(_) { return false }
+  all[at - 1] is :group or follows_new_group(all, at - 1)
+}
+
+// The position of the first stop from a position on, or the end of the document.
+spec fn next_stop<A: Owned>(all: [Token<A>], at: Int) -> Int {
+  decreases all.size - at
+  claim at <= result
+
+  if at < 0 or at >= all.size or all[at] is :line(_) { return at }
+  if all[at] is :conditional(_, _) and follows_new_group(all, at) { return at }
+  next_stop(all, at + 1)
+}
+
+// Whether these are ends of groups, with no stop between them and the position `unread`.
+spec fn are_recent<A: Owned>(ends: [Int], all: [Token<A>], unread: Int) -> Bool {
+  opaque
+
+  every end in ends {
+    0 <= end < unread <= all.size
+      and all[end] is :end_group
+      and next_stop(all, end + 1) == next_stop(all, unread)
+  }
+}
+
+spec fn is_set_if<A: Owned>(is_set: Bool, entry: Entry<A>, before: Entry<A>, target: Int) -> Bool {
+  identical(entry, if is_set { Entry { ..before, skip_to: target } } else { before })
+}
+
 // The position just past the end of the `depth` innermost groups around a position.
 spec fn groups_end<A: Owned>(all: [Token<A>], at: Int, depth: Int) -> Int {
   decreases all.size - at
@@ -45,15 +82,29 @@ spec fn describes<A: Owned>(
   0 <= at < all.size
     and entry.item.measures(all[at], ruler)
     and entry.offset == offset_at(all, at, ruler)
-    and if entry.end is some(end) {
-      at < end < unread and all[end] is :end_group and group_end(all, at + 1) == end + 1
+    and entry.broken_offset == broken_offset_at(all, at, ruler)
+    and if entry.skip_to is some(to) { at < to < unread <= all.size and skips(all, at, to) }
+}
+
+spec fn skips<A: Owned>(all: [Token<A>], at: Int, to: Int) -> Bool {
+  opaque
+
+  0 <= at < to < all.size
+    and if all[at] is :end_group {
+      next_stop(all, at + 1) == to
+    } else {
+      all[to] is :end_group and group_end(all, at + 1) == to + 1
     }
 }
 
 // Whether these are the groups around the position `unread`, outermost first.
 spec fn are_open<A: Owned>(groups: [Int], all: [Token<A>], unread: Int) -> Bool {
+  opaque
+
   every i, group in groups {
-    0 <= group < unread and group_end(all, group + 1) == groups_end(all, unread, groups.size - i)
+    0 <= group < unread <= all.size
+      and all[group] is :group
+      and group_end(all, group + 1) == groups_end(all, unread, groups.size - i)
   }
 }
 
@@ -113,5 +164,46 @@ proof fn leave_inner_groups<A: Owned>(all: [Token<A>], at: Int, depth: Int) {
     leave_inner_groups(all, at + 1, depth - 1)
     leave_inner_groups(all, at + 1, depth)
     leave_inner_groups(all, at + 1, depth + 1)
+  }
+}
+
+// Tokens with no stop among them take their broken width, whichever later groups are flat.
+proof fn run_has_one_width<A: Owned>(
+  all: [Token<A>],
+  from: Int,
+  to: Int,
+  flat_depth: Int,
+  ruler: Ruler,
+) {
+  require 0 <= from <= to <= all.size and to <= next_stop(all, from)
+  require flat_depth == 0 or (flat_depth > 0 and follows_new_group(all, from))
+  decreases to - from
+
+  spec run = broken_offset_at(all, to, ruler) - broken_offset_at(all, from, ruler)
+  spec needed = columns_needed(all[from..], flat_depth, ruler.measure)
+  claim needed >= run
+  claim if flat_depth == 0 { needed <= run + columns_needed(all[to..], 0, ruler.measure) }
+
+  if from < to {
+    run_has_one_width(all, from + 1, to, flat_depth, ruler)
+    if all[from] is :group { run_has_one_width(all, from + 1, to, flat_depth + 1, ruler) }
+    if flat_depth > 0 { run_has_one_width(all, from + 1, to, flat_depth - 1, ruler) }
+  }
+}
+
+// One step of `columns_needed` and of `group_end`, outside every flat group.
+proof fn pass_one_token<A: Owned>(all: [Token<A>], at: Int, ruler: Ruler) {
+  require 0 <= at < all.size and all[at] is not :line(_)
+
+  spec rest = columns_needed(all[at + 1..], 0, ruler.measure)
+  claim columns_needed(all[at..], 0, ruler.measure)
+    == if all[at] is :group {
+      min(columns_needed(all[at + 1..], 1, ruler.measure), rest)
+    } else {
+      token_width(all[at], false, ruler.measure) + rest
+    }
+
+  claim if all[at] is not :group {
+    group_end(all, at) == if all[at] is :end_group { at + 1 } else { group_end(all, at + 1) }
   }
 }

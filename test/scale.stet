@@ -1,18 +1,25 @@
 // Prints documents of a million parts, in the shapes that make a pretty printer overflow its stack
-// or take quadratic time. Either would stop this script from finishing.
+// or take quadratic time.
 
 import pretty {
-  Doc, annotate, comma_list, concat, empty, fill, group, if_broken, line, nest, soft_line, text,
+  Doc, align, annotate, comma_list, concat, empty, fill, group, if_broken, line, nest, soft_line,
+  text,
 }
+import tasks
 
 const count = 1_000_000
 
+// Each shape should take under a second, and would take many minutes if it were quadratic.
+const time_limit = 20s
+
 data WrongOutput { name: Text, bytes: Int, lines: Int }
+data WrongSpans { count: Int }
 
 fn check(name: Str, doc: Doc<Int>, width: Int, bytes: Int, lines: Int) {
+  Console.print(name)
   start = Clock.monotonic()
-  out = doc.render(width)
-  Console.print("{name}: {Clock.monotonic() - start}")
+  out = tasks.isolated(limits: tasks.Limits { cpu: :total(time_limit) }, () => doc.render(width))
+  Console.print("  {Clock.monotonic() - start}")
   found = WrongOutput { name, bytes: out.size, lines: out.count("\n") + 1 }
   if found.bytes != bytes or found.lines != lines { fail found }
 }
@@ -21,6 +28,16 @@ fn wrapped(core: Doc<Int>, wrap: fn(Doc<Int>) -> Doc<Int>) -> Doc<Int> {
   var doc = core
   for _ in 0..count { doc = wrap(doc) }
   doc
+}
+
+// Each group is asked whether it fits at another column than the one before, with all of the ends
+// of the groups around it still to come.
+fn zigzag(core: Doc<Int>) -> Doc<Int> {
+  var spaces = 1
+  wrapped(core, doc => {
+    spaces = -spaces
+    group(nest(spaces, concat([soft_line(), doc])))
+  })
 }
 
 fn main() {
@@ -46,4 +63,37 @@ fn main() {
   check("groups around one group", concat([around_x, too_long]), 80, 103, 2)
   only_soft_lines = wrapped(x, doc => group(concat([soft_line(), doc])))
   check("groups of soft lines", concat([only_soft_lines, too_long]), 80, count + 101, count + 1)
+  wide_group: Doc<Int> = group(if_broken("y".repeat(100), "z".repeat(100)))
+  check(
+    "the same, before a search",
+    concat([only_soft_lines, wide_group]),
+    80,
+    count + 101,
+    count + 1,
+  )
+
+  // In these, much of what follows one group on its line follows the groups inside it too.
+  check("groups that zigzag", concat([zigzag(x), too_long]), 80, count + 101, count + 1)
+  opening = wrapped(too_long, doc => group(concat([doc, soft_line()])))
+  check(
+    "the same, before nested groups",
+    concat([zigzag(x), opening]),
+    80,
+    2 * count + 101,
+    2 * count + 1,
+  )
+  calls = wrapped(x, doc => group(concat([text("(x"), line(), doc, text(")")])))
+  check("brackets that close together", calls, 2 * count, 4 * count + 1, 2 * count / 3 + 2)
+  with_commas =
+    wrapped(x, doc => group(concat([text("(x"), line(), doc, if_broken(","), text(")")])))
+  check(
+    "the same, with trailing commas",
+    with_commas,
+    3 * count,
+    4 * count + count / 2 + 2,
+    count / 2 + 2,
+  )
+
+  spans = wrapped(x, doc => annotate(1, align(doc))).render_annotated(80).spans_at(0)
+  if spans.size != count { fail WrongSpans { count: spans.size } }
 }
