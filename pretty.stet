@@ -36,6 +36,8 @@ spec fn has_forced_line<A: Owned>(tokens: [Token<A>]) -> Bool {
   any token in tokens { token is :line(:hard | :verbatim) }
 }
 
+fn Doc.of_text(content: Str) -> Doc<A> { Doc { tree: Frozen.of(:text(content)), choice: :nothing } }
+
 fn Doc.of_line(kind: Line) -> Doc<A> {
   Doc {
     tree: Frozen.of(:line(kind)),
@@ -53,18 +55,31 @@ pub fn empty<A: Owned>() -> Doc<A> {
 // Prints `content` exactly as it is. A newline in it starts a line with no indentation, and breaks
 // every group around it.
 pub fn text<A: Owned>(content: Str) -> Doc<A> {
-  claim if not content.has('\n') { identical(result.tokens(), [:text(content)]) }
+  claim identical(result.tokens(), rules.tokens_of_text<A>(content))
+  claim result.choice == if content.has('\n') { :must_break } else { :nothing }
 
-  if not content.has('\n') {
-    return Doc { tree: Frozen.of(:text(content)), choice: :nothing }
+  if not content.has('\n') { return Doc.of_text(content) }
+
+  var parts = List<Doc<A>>(), rest = content
+  while rest.find('\n') is some(at) {
+    decreases rest.size
+    invariant identical(
+      joined_tokens(parts) + rules.tokens_of_text<A>(rest),
+      rules.tokens_of_text<A>(content),
+    )
+    invariant rest.has('\n') or parts.any(part => part.choice is :must_break)
+
+    piece = Doc<A>.of_text(rest[..at])
+    newline = Doc<A>.of_line(:verbatim)
+    proof joining_splits(parts, [piece, newline])
+    prove identical(joined_tokens([piece, newline]), [:text(rest[..at]), :line(:verbatim)])
+    parts.extend([piece, newline])
+    rest = rest[at + 1..]
   }
 
-  var parts = List<Doc<A>>()
-  for piece in content.split('\n') {
-    if not parts.is_empty() { parts.push(Doc.of_line(:verbatim)) }
-    parts.push(Doc { tree: Frozen.of(:text(piece)), choice: :nothing })
-  }
-
+  last = Doc<A>.of_text(rest)
+  proof joining_splits(parts, [last])
+  parts.push(last)
   concat(parts)
 }
 
@@ -112,6 +127,10 @@ proof fn joining_trees<A: Owned>(parts: [Doc<A>]) {
   claim has_forced_line(joined_tokens(parts)) == parts.any(part => part.choice is :must_break)
 
   if not parts.is_empty() { joining_trees(parts[1..]) }
+}
+
+proof fn joining_splits<A: Owned>(first: [Doc<A>], second: [Doc<A>]) {
+  claim identical(joined_tokens(first + second), joined_tokens(first) + joined_tokens(second))
 }
 
 fn choice_of_all<A: Owned>(parts: [Doc<A>]) -> Choice {

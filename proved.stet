@@ -3,10 +3,10 @@
 
 part proofs/laws
 
-import ./pretty { Doc, align, annotate, concat, empty, group, joined_tokens, nest }
+import ./pretty { Doc, align, annotate, concat, empty, group, joined_tokens, nest, text }
 import ./rules {
   Output, starts_blank, text_of, Page, columns_needed, is_flat_at, layout_of, output_of, page_after,
-  printed, text_output, text_width, with_bare_blank_lines,
+  printed, text_output, text_width, tokens_of_text, with_bare_blank_lines,
 }
 import ./tree { Token, Tree, tokens_of, tokens_of_all }
 
@@ -38,7 +38,7 @@ spec fn may_print(token: Token<Int>, output: Output<Int>) -> Bool {
     (:text(given), :text(text)) => text == given
     (:conditional(broken, flat), :text(text)) => text == broken or text == flat
     (:line(:space), :text(text)) => text == " "
-    (:line(_), :new_line(_)) => true
+    (:line(line), :new_line(indent)) => line is not :verbatim or indent == 0
     (:begin(given), :begin(annotation)) | (:end(given), :end(annotation)) => annotation == given
     else => false
   }
@@ -52,6 +52,17 @@ spec fn may_print_nothing(token: Token<Int>) -> Bool {
     :begin(_) | :end(_) => false
     :indent(_) | :end_indent | :group | :end_group => true
   }
+}
+
+// So a text's newlines come out as they are too, wherever it is in a document and at every width.
+pub proof fn text_comes_out_exactly(content: Str, outputs: [Output<Int>], paper: Paper) {
+  require is_a_printing(outputs, text<Int>(content).tokens())
+  claim text_of(outputs, paper.measure) == content.bytes
+  claim every output in outputs {
+    if output is :text(piece) { not piece.has('\n') }
+  }
+
+  printing_spells_text(content, outputs, paper.measure)
 }
 
 // Each `:end` is for the latest annotation that's still open, and none is left open.

@@ -14,6 +14,14 @@ pub spec data Page {
   flat_depth: Int = 0,
 }
 
+// What `text` is given becomes its lines, with a forced and unindented break between them.
+pub spec fn tokens_of_text<A: Owned>(content: Str) -> [Token<A>] {
+  decreases content.size
+
+  at = content.bytes.find('\n') else return [:text(content)]
+  [:text(content[..at]), :line(:verbatim)] + tokens_of_text<A>(content[at + 1..])
+}
+
 // The package panics if a measure is negative, so the `max` only gives this a value everywhere.
 pub spec fn text_width(text: Str, measure: fn(Str) -> Int) -> Int {
   if text.is_empty() { 0 } else { max(measure(text), 0) }

@@ -16,6 +16,25 @@ proof fn printing_follows_tokens(
   }
 }
 
+proof fn printing_spells_text(content: Str, outputs: [Output<Int>], measure: fn(Str) -> Int) {
+  require is_a_printing(outputs, tokens_of_text<Int>(content))
+  decreases content.size
+  claim text_of(outputs, measure) == content.bytes
+  claim every output in outputs {
+    if output is :text(piece) { not piece.has('\n') }
+  }
+
+  if content.bytes.find('\n') is some(at) {
+    spec rest = tokens_of_text<Int>(content[at + 1..])
+    if is_a_printing(outputs, [:line(:verbatim)] + rest) and at == 0 {
+      printing_spells_text(content[at + 1..], outputs[1..], measure)
+    } else {
+      prove outputs.size > 0 and is_a_printing(outputs[1..], [:line(:verbatim)] + rest)
+      printing_spells_text(content[at + 1..], outputs[2..], measure)
+    }
+  }
+}
+
 // `are_nested`, for tokens.
 spec fn are_balanced(tokens: [Token<Int>], open: [Int]) -> Bool {
   token = tokens.first() else return open.is_empty()
