@@ -1,12 +1,15 @@
 // The laws that users rely on, stated about the real functions. This file is only here for its
 // proofs, and can't be imported.
 
-part proofs/laws
+part as_written, proofs/groups, proofs/laws, proofs/recipes
 
-import ./pretty { Doc, align, annotate, concat, empty, group, joined_tokens, nest, text }
+import ./pretty {
+  Choice, Doc, align, annotate, concat, empty, group, hard_line, if_broken, joined_tokens, line,
+  nest, soft_line, text,
+}
 import ./rules {
   Output, starts_blank, text_of, Page, columns_needed, is_flat_at, layout_of, output_of, page_after,
-  printed, text_output, text_width, tokens_of_text, with_bare_blank_lines,
+  printed, text_output, text_width, token_width, tokens_of_text, with_bare_blank_lines,
 }
 import ./tree { Token, Tree, tokens_of, tokens_of_all }
 
@@ -85,6 +88,23 @@ spec fn are_nested(outputs: [Output<Int>], open: [Int]) -> Bool {
       open.size > 0 and open[0] == annotation and are_nested(outputs[1..], open[1..])
     :text(_) | :new_line(_) => are_nested(outputs[1..], open)
   }
+}
+
+// However a document was built, each group that was written is flat exactly when it fits, and one
+// with a forced line never does. So it makes no difference that `group` drops some.
+pub proof fn every_written_group_is_flat_if_it_fits(recipe: Recipe, paper: Paper) {
+  claim if built(recipe).layout(paper.width, paper.measure) returns layout {
+    identical(
+      layout.remaining(),
+      with_bare_blank_lines(
+        printed_as_written(written(recipe), Page {}, paper.width, paper.measure)
+      ),
+    )
+  }
+
+  steps_are_as_written(recipe)
+  choices_are_true(recipe, [], [])
+  dropping_groups_changes_nothing(steps_of(recipe), [], Page {}, paper.width, paper.measure)
 }
 
 // Keeping a group on one line never makes that line overflow, whatever comes after the group.
