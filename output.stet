@@ -119,13 +119,30 @@ pub fn Doc.render_annotated<A: Owned + Copy>(
   take measure: fn(Str) -> Int = unicode.display_width,
 ) -> Annotated<A> {
   spec expected = rules.text_of(rules.layout_of(@tokens(), width, old measure), old measure)
+  spec extents = rules.extents_of(rules.layout_of(@tokens(), width, old measure), 0, old measure)
   claim result.text.bytes == expected
+  claim result.spans.size == extents.size
+  claim every i, span in result.spans { span.starts_as(extents[i]) and span.end == extents[i].end }
 
   indent_unit = Ruler.new(measure).indent_unit()
   var out = "", spans = List<Span<A>>(), open_spans = List<Int>()
   for event in @layout(width, measure) {
     decreases _rest.remaining().size
     invariant out.bytes + rules.text_of(_rest.remaining(), old measure) == expected
+    invariant spans.size <= extents.size
+    invariant identical(
+      extents[spans.size..],
+      rules.extents_of(_rest.remaining(), out.size, old measure),
+    )
+    invariant every i, span in spans {
+      span.starts_as(extents[i]) and (span.end == extents[i].end or open_spans.has(i))
+    }
+
+    invariant every at, i in open_spans {
+      0 <= i < spans.size
+        and extents[i].end
+          == out.size + rules.size_inside(_rest.remaining(), open_spans.size - at, old measure)
+    }
 
     write(edit out, event, indent_unit)
     if event is :begin(annotation) {
@@ -136,7 +153,12 @@ pub fn Doc.render_annotated<A: Owned + Copy>(
     }
   }
 
+  if not open_spans.is_empty() { panic("an annotation never ended") }
   Annotated { text: out, spans }
+}
+
+spec fn Span.starts_as(self, extent: rules.Extent<A>) -> Bool {
+  identical(@annotation, extent.annotation) and @start == extent.start
 }
 
 // Returns the spans that cover the byte at `offset`, outermost first, as for a click on it.

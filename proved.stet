@@ -8,8 +8,9 @@ import ./pretty {
   nest, soft_line, text,
 }
 import ./rules {
-  Output, starts_blank, text_of, Page, columns_needed, is_flat_at, layout_of, output_of, page_after,
-  printed, text_output, text_width, token_width, tokens_of_text, with_bare_blank_lines,
+  Output, starts_blank, text_of, Page, columns_needed, extents_of, size_inside, size_of, is_flat_at,
+  layout_of, output_of, page_after, printed, text_output, text_width, token_width, tokens_of_text,
+  with_bare_blank_lines,
 }
 import ./tree { Token, Tree, tokens_of, tokens_of_all }
 
@@ -88,6 +89,38 @@ spec fn are_nested(outputs: [Output<Int>], open: [Int]) -> Bool {
       open.size > 0 and open[0] == annotation and are_nested(outputs[1..], open[1..])
     :text(_) | :new_line(_) => are_nested(outputs[1..], open)
   }
+}
+
+// Each annotation has a span, which is exactly what's printed between its `:begin` and its `:end`.
+pub proof fn a_span_covers_just_its_own_text(
+  doc: Doc<Int>,
+  paper: Paper,
+  before: [Output<Int>],
+  annotation: Int,
+  inside: [Output<Int>],
+  after: [Output<Int>],
+) {
+  require are_nested(inside, [])
+  require identical(
+    layout_of(doc.tokens(), paper.width, paper.measure),
+    before + [:begin(annotation)] + inside + [:end(annotation)] + after,
+  )
+
+  claim if doc.render_annotated(paper.width, paper.measure) returns shown {
+    shown.spans.get(before.count(output => output is :begin(_))) is some(span)
+      and span.annotation == annotation
+      and span.start == text_of(before, paper.measure).size
+      and span.start <= span.end <= shown.text.size
+      and shown.text.bytes[span.start..span.end] == text_of(inside, paper.measure)
+  }
+
+  spec closing: [Output<Int>] = [:end(annotation)] + after
+  spec rest: [Output<Int>] = [:begin(annotation)] + (inside + closing)
+  prove identical(layout_of(doc.tokens(), paper.width, paper.measure), before + rest)
+  extents_after(before, rest, 0, paper.measure)
+  size_of_nested(inside, [], closing, paper.measure)
+  text_splits(before, rest, paper.measure)
+  text_splits(inside, closing, paper.measure)
 }
 
 // However a document was built, each group that was written is flat exactly when it fits, and one

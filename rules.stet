@@ -186,3 +186,38 @@ pub spec fn bytes_of<A: Owned>(output: Output<A>, indent_unit: Int) -> [u8] {
     :begin(_) | :end(_) => []
   }
 }
+
+// An annotation, and where it starts and ends among the bytes of `text_of`.
+pub spec data Extent<A: Owned> { annotation: read A, start: Int, end: Int }
+
+// The annotations of a layout that starts at the byte `offset`, in the order that they begin.
+pub spec fn extents_of<A: Owned>(
+  outputs: [Output<A>],
+  offset: Int,
+  measure: fn(Str) -> Int,
+) -> [Extent<A>] {
+  output = outputs.first() else return []
+  later = extents_of(outputs[1..], offset + size_of(output, measure), measure)
+  :begin(annotation) = output else return later
+  [Extent { annotation, start: offset, end: offset + size_inside(outputs[1..], 1, measure) }]
+    + later
+}
+
+// How many bytes are printed before the `depth` innermost annotations have ended.
+pub spec fn size_inside<A: Owned>(
+  outputs: [Output<A>],
+  depth: Int,
+  measure: fn(Str) -> Int,
+) -> Int {
+  if depth <= 0 or outputs.is_empty() { return 0 }
+  match outputs[0] {
+    :begin(_) => size_inside(outputs[1..], depth + 1, measure)
+    :end(_) => size_inside(outputs[1..], depth - 1, measure)
+    :text(_) | :new_line(_) =>
+      size_of(outputs[0], measure) + size_inside(outputs[1..], depth, measure)
+  }
+}
+
+pub spec fn size_of<A: Owned>(output: Output<A>, measure: fn(Str) -> Int) -> Int {
+  bytes_of(output, max(text_width(" ", measure), 1)).size
+}

@@ -85,6 +85,50 @@ proof fn printing_keeps_nesting(outputs: [Output<Int>], tokens: [Token<Int>], op
   }
 }
 
+proof fn text_splits(first: [Output<Int>], second: [Output<Int>], measure: fn(Str) -> Int) {
+  claim text_of(first + second, measure) == text_of(first, measure) + text_of(second, measure)
+
+  if not first.is_empty() { text_splits(first[1..], second, measure) }
+}
+
+proof fn extents_after(
+  before: [Output<Int>],
+  rest: [Output<Int>],
+  offset: Int,
+  measure: fn(Str) -> Int,
+) {
+  spec skipped = before.count(output => output is :begin(_))
+  spec whole = extents_of(before + rest, offset, measure)
+  claim skipped <= whole.size
+    and identical(
+      whole[skipped..],
+      extents_of(rest, offset + text_of(before, measure).size, measure),
+    )
+
+  if before.first() is some(output) {
+    extents_after(before[1..], rest, offset + size_of(output, measure), measure)
+  }
+}
+
+proof fn size_of_nested(
+  inside: [Output<Int>],
+  open: [Int],
+  rest: [Output<Int>],
+  measure: fn(Str) -> Int,
+) {
+  require are_nested(inside, open)
+  claim size_inside(inside + rest, open.size + 1, measure)
+    == text_of(inside, measure).size + size_inside(rest, 1, measure)
+
+  if inside.first() is some(output) {
+    match output {
+      :begin(annotation) => size_of_nested(inside[1..], [annotation] + open, rest, measure)
+      :end(_) => size_of_nested(inside[1..], open[1..], rest, measure)
+      :text(_) | :new_line(_) => size_of_nested(inside[1..], open, rest, measure)
+    }
+  }
+}
+
 proof fn a_line_that_can_fit_does(
   tokens: [Token<Int>],
   page: Page,
