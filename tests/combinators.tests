@@ -1,6 +1,7 @@
 import pretty {
   Doc, bracket, comma_list, concat, fill, hang, hard_line, join, paragraph, spread, text,
 }
+import ./shapes { Width }
 
 fn words(all: Str) -> List<Doc> { all.words().map(word => text(word)) }
 
@@ -40,4 +41,39 @@ test "a list has its trailing comma only when it breaks" {
   expect comma_list("[", words("a b"), "]", trailing_comma: true).render(5) == "[\n  a,\n  b,\n]"
   expect comma_list("[", words("a b"), "]", spaces: 1).render(5) == "[\n a,\n b\n]"
   expect comma_list("[", words(""), "]", trailing_comma: true).render(0) == "[]"
+}
+
+type Length = Int where 1 <= it <= 6
+
+// Words of these lengths, in which neighbours differ.
+fn sample_words(lengths: [Length]) -> List<Text> {
+  var all = List<Text>()
+  for at, length in lengths { all.push("{at % 10}".repeat(length)) }
+  all
+}
+
+test "a paragraph is wrapped as a plain loop wraps it" (lengths: List<Length>, width: Width) {
+  all = sample_words(lengths)
+  var lines = List<Text>()
+  for word in all {
+    if edit lines.last() is some(last) and last.size + 1 + word.size <= width {
+      last.add(" {word}")
+    } else {
+      lines.push(word)
+    }
+  }
+
+  expect paragraph(all.join(" \n")).render(width) == lines.join("\n")
+}
+
+test "a list has every item in order, on one line if it fits" (
+  lengths: List<Length>,
+  width: Width,
+  trailing_comma: Bool,
+) {
+  all = sample_words(lengths)
+  flat = "[{all.join(", ")}]"
+  broken = "[\n  {all.join(",\n  ")}{if trailing_comma { "," } else { "" }}\n]"
+  doc: Doc = comma_list("[", all.map(word => text(word)), "]", trailing_comma: trailing_comma)
+  expect doc.render(width) == if flat.size <= width or all.is_empty() { flat } else { broken }
 }

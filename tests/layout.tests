@@ -1,6 +1,8 @@
 import pretty {
   Doc, align, concat, empty, group, hard_line, if_broken, line, nest, soft_line, text,
 }
+import sim
+import tasks
 
 fn shown(doc: Doc, width: Int = 80) -> Text { doc.render(width) }
 
@@ -93,6 +95,12 @@ test "conditional text is broken outside every group, and beside a forced line" 
   expect shown(if_broken("broken", "flat")) == "broken"
   expect shown(group(if_broken("broken", "flat"))) == "flat"
   expect shown(group(concat([if_broken("broken", "flat"), hard_line()]))) == "broken\n"
+}
+
+test "conditional text with a newline is refused" {
+  (broken, flat) = each(("a\nb", ""), ("", "a\nb"))
+  sim.allow_panics(1)
+  expect tasks.isolated(() => shown(if_broken(broken, flat))) fails tasks.StopReport { .. }
 }
 
 test "a trailing comma counts toward the last item's line" {
