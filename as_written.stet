@@ -31,14 +31,7 @@ pub fn built(recipe: Recipe) -> Doc<Int> {
     :hard_line => hard_line()
     :concat(parts) => {
       var docs = List<Doc<Int>>()
-      for at, part in parts {
-        invariant docs.size == at
-        invariant every i, doc in docs {
-          is_built_from(doc, steps_of(parts[i]), choice_of(parts[i]))
-        }
-
-        docs.push(built(part))
-      }
+      for part in parts { docs.push(built(part)) }
 
       proof joining_built_parts(docs, parts)
       concat(docs)

@@ -229,7 +229,6 @@ fn Lookahead.fits_by_search(edit self, from: Place) -> Bool {
     }
 
     if @is_dead_end(place) {
-      prove not fits_from(place, 0, @all, @width, @ruler)
       group = entered.pop() else return false
       if @after_flat_group(group, @width) is some(end) { place = end }
       continue
@@ -241,8 +240,6 @@ fn Lookahead.fits_by_search(edit self, from: Place) -> Bool {
     proof pass_one_token(@all, place.at, @ruler)
     if item.token is :group { entered.push(place) }
     place = Place { at: place.at + 1, column: place.column + item.broken }
-    prove fits_from(from, 0, @all, @width, @ruler)
-      == (fits_from(place, 0, @all, @width, @ruler) or one_fits_flat(entered, @all, @width, @ruler))
 
     // Both ways through a group meet at its end, and only the narrower one needs to go on.
     if item.token is :end_group
@@ -303,12 +300,7 @@ fn set_skips<A: Owned>(edit queue: Deque<Entry<A>>, start: Int, positions: [Int]
     is_set_if(positions.has(start + i), entry, (old queue)[i], target)
   }
 
-  for done, at in positions {
-    invariant queue.size == old queue.size
-    invariant every i, entry in queue {
-      is_set_if(positions[..done].has(start + i), entry, (old queue)[i], target)
-    }
-
+  for at in positions {
     if at >= start { queue[at - start].skip_to = target }
   }
 }

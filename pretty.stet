@@ -67,13 +67,8 @@ pub fn text<A: Owned>(content: Str) -> Doc<A> {
       joined_tokens(parts) + rules.tokens_of_text<A>(rest),
       rules.tokens_of_text<A>(content),
     )
-    invariant rest.has('\n') or parts.any(part => part.choice is :must_break)
 
-    piece = Doc<A>.of_text(rest[..at])
-    newline = Doc<A>.of_line(:verbatim)
-    proof joining_splits(parts, [piece, newline])
-    prove identical(joined_tokens([piece, newline]), [:text(rest[..at]), :line(:verbatim)])
-    parts.extend([piece, newline])
+    parts.extend([Doc<A>.of_text(rest[..at]), Doc<A>.of_line(:verbatim)])
     rest = rest[at + 1..]
   }
 

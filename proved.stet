@@ -116,7 +116,6 @@ pub proof fn a_span_covers_just_its_own_text(
 
   spec closing: [Output<Int>] = [:end(annotation)] + after
   spec rest: [Output<Int>] = [:begin(annotation)] + (inside + closing)
-  prove identical(layout_of(doc.tokens(), paper.width, paper.measure), before + rest)
   extents_after(before, rest, 0, paper.measure)
   size_of_nested(inside, [], closing, paper.measure)
   text_splits(before, rest, paper.measure)

@@ -29,7 +29,6 @@ proof fn printing_spells_text(content: Str, outputs: [Output<Int>], measure: fn(
     if is_a_printing(outputs, [:line(:verbatim)] + rest) and at == 0 {
       printing_spells_text(content[at + 1..], outputs[1..], measure)
     } else {
-      prove outputs.size > 0 and is_a_printing(outputs[1..], [:line(:verbatim)] + rest)
       printing_spells_text(content[at + 1..], outputs[2..], measure)
     }
   }

@@ -66,7 +66,6 @@ proof fn enclosed_tokens(first: Token<Int>, inner: [Step], last: Token<Int>, cho
       + kept_tokens([Step { token: last, choice }]),
   )
 
-  steps_split([Step { token: first, choice }], inner)
   steps_split([Step { token: first, choice }] + inner, [Step { token: last, choice }])
 }
 
@@ -84,14 +83,7 @@ proof fn text_steps(content: Str, rest: [Step], open: [Choice], depth: Int) {
     has_true_choices(steps + rest, open)
   }
 
-  if content.bytes.find('\n') is some(at) {
-    later = plain_steps(tokens_of_text<Int>(content[at + 1..]))
-    prove identical(
-      steps,
-      [Step { token: :text(content[..at]) }, Step { token: :line(:verbatim) }] + later,
-    )
-    text_steps(content[at + 1..], rest, open, depth)
-  }
+  if content.bytes.find('\n') is some(at) { text_steps(content[at + 1..], rest, open, depth) }
 }
 
 // How the tokens of a recipe's steps follow from those of its parts.
@@ -117,8 +109,6 @@ proof fn pruning_a_recipe(recipe: Recipe) {
       enclosed_tokens(:indent(:by(spaces)), steps_of(inner), :end_indent, :nothing)
     :align(inner) => enclosed_tokens(:indent(:to_column), steps_of(inner), :end_indent, :nothing)
     :group(inner) => enclosed_tokens(:group, steps_of(inner), :end_group, choice_of(inner))
-    :annotate(label, inner) =>
-      enclosed_tokens(:begin(label), steps_of(inner), :end(label), :nothing)
     else => {}
   }
 }
@@ -181,11 +171,9 @@ proof fn forced_lines_are_found(recipe: Recipe, rest: [Step], depth: Int) {
     is_forced_within(steps_of(recipe) + rest, depth)
   }
 
-  if recipe is :text(content) { text_steps(content, rest, [], depth) }
   if recipe is :concat(parts) { forced_parts_are_found(parts, rest, depth) }
   if recipe is :nest(_, inner) | :align(inner) | :group(inner) | :annotate(_, inner) {
     after = [last_step(recipe)] + rest
-    prove identical((steps_of(recipe) + rest)[1..], steps_of(inner) + after)
     forced_lines_are_found(inner, after, depth + Int(recipe is :group(_)))
   }
 }
@@ -210,7 +198,6 @@ proof fn choices_are_true(recipe: Recipe, rest: [Step], open: [Choice]) {
   if recipe is :concat(parts) { choices_of_parts_are_true(parts, rest, open) }
   if recipe is :nest(_, inner) | :align(inner) | :group(inner) | :annotate(_, inner) {
     after = [last_step(recipe)] + rest
-    prove identical((steps_of(recipe) + rest)[1..], steps_of(inner) + after)
     if recipe is :group(_) {
       forced_lines_are_found(inner, after, 1)
       choices_are_true(inner, after, [choice_of(inner)] + open)
