@@ -89,20 +89,32 @@ that reaches such text searches the rest of its line, so thousands of them on on
 quadratic time. A trailing comma comes after a line, and needs no search.
 
 ## What's proved
-rules.stet states the layout plainly, and `layout`, `render` and the text of `render_annotated` are
-proved to give exactly that. The laws in proved.stet follow from it.
+rules.stet states the layout plainly. The events of `layout`, the text of `render`, and the text and
+spans of `render_annotated` are proved to be exactly that. The laws in proved.stet follow from it.
 - At every width, your text and annotations come out complete and in order. Only whitespace and
-  conditional text vary.
-- A group is flat exactly when its line can then end within the width, and that line doesn't
-  overflow. This leaves out a group that `group` drops, which is one with a forced line, or with no
-  line or conditional text of its own. That dropping those changes nothing is only tested.
+  conditional text vary. A newline inside `text` comes out as it is, with no indentation after it.
+- Every group that you write is flat exactly when its line can then end within the width, and that
+  line doesn't overflow. One with a `hard_line` or a newline in it always breaks. as_written.stet
+  states this with all groups in place, so it covers those that `group` drops as having no choice.
 - Adding or removing annotations never changes the rendered text, and they come out properly nested.
+  Each has a span, whose bytes are just what's printed between its beginning and its end.
 - Regrouping a concatenation, at any depth, never changes the events.
 - Rendering ends, if your measure does.
 
-The proofs are checked for `Int` annotations, and cover calls that don't panic. Indexes and overflow
-are checked at run time.
+**Where the proofs stop.** They're checked here for `Int` annotations and the default measure, whose
+widths are taken as right. If a claim of yours relies on one of the package's, Stet proves that
+again for your own types and measure. They cover calls that return, and don't show that a call won't
+panic.
 
-These are only tested: how far it reads ahead, its speed, very deep documents, the positions of
-spans, newlines inside `text`, and everything in combinators.stet. Layout is also compared with a
-separate, slow model on generated documents.
+**Checked at run time.** A negative measurement panics, and so does a newline in `if_broken`.
+Indexes and overflow are checked too, so a `nest` near the limit of an Int can panic.
+
+**Only tested.**
+- How far it reads ahead. On generated documents, it measures no text past the first place that
+  settles whether a group fits.
+- Its speed, and very deep documents. test/scale.stet prints a million parts in many shapes, with a
+  time limit that catches quadratic time but not a small slowdown.
+- `spans_at`, and the shapes that combinators.stet builds. The laws hold of whatever those build.
+- That another program can add the package, run the examples above and pass its own proofs.
+
+Text and spans are also compared with a separate, slow model on generated documents.

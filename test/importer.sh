@@ -22,7 +22,7 @@ stet add "$package" local/pretty
 
 # If the README had no examples, the pattern would stay as it is, and `cp` would fail.
 for example in ../*.stet; do
-  echo "The README's example $(basename "$example" .stet) prints what it shows, and passes its proofs"
+  echo "The README's example $(basename "$example" .stet) runs as shown, and passes its proofs"
   cp "$example" src/main.stet
   stet run > ../printed
   diff -u "${example%.stet}.expected" ../printed
