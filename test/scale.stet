@@ -94,6 +94,19 @@ fn main() {
     count / 2 + 2,
   )
 
+  // In these, a decision depends on the conditional text of later groups.
+  labels = concat(List.filled(count, group<Int>(if_broken("yes", "y"))))
+  check("conditional groups on one line", labels, Int.max_value(), count, 1)
+  commas = concat(List.filled(count, group<Int>(if_broken(","))))
+  check("conditional groups with no width", commas, 80, 0, 1)
+  check(
+    "a zigzag before one such group",
+    concat([zigzag(x), wide_group]),
+    80,
+    count + 101,
+    count + 1,
+  )
+
   spans = wrapped(x, doc => annotate(1, align(doc))).render_annotated(80).spans_at(0)
   if spans.size != count { fail WrongSpans { count: spans.size } }
 }
