@@ -84,9 +84,10 @@ then in its units, while `nest` still counts spaces.
 
 Only the current line is read ahead. Time is in proportion to the size of the document and of its
 output, however deeply it's nested, and a million parts take under a second. The exception is a
-group with conditional text before its first line, or with conditional text and no line. A decision
-that reaches such text searches the rest of its line, so thousands of them on one line can take
-quadratic time. A trailing comma comes after a line, and needs no search.
+group with conditional text before its first line, or with conditional text and no line. A line with
+one is searched again whenever a decision has to read further along it. At worst that multiplies the
+time by the width, so it can be slow when thousands of groups overflow a page that's thousands of
+columns wide. A trailing comma comes after a line, and needs no search.
 
 ## What's proved
 rules.stet states the layout plainly. The events of `layout`, the text of `render`, and the text and
@@ -112,8 +113,9 @@ Indexes and overflow are checked too, so a `nest` near the limit of an Int can p
 **Only tested.**
 - How far it reads ahead. On generated documents, it measures no text past the first place that
   settles whether a group fits.
-- Its speed, and very deep documents. test/scale.stet prints a million parts in many shapes, with a
-  time limit that catches quadratic time but not a small slowdown.
+- Its speed, and very deep documents. test/scale.stet prints a million parts in many shapes, and
+  test/repeats.stet prints generated ones at a width of 80 and with no limit. Their time limits
+  catch quadratic time but not a small slowdown.
 - `spans_at`, and the shapes that combinators.stet builds. The laws hold of whatever those build.
 - That another program can add the package, run the examples above and pass its own proofs.
 

@@ -6,9 +6,12 @@
 // What follows a group on its line is totaled in the same way, as far as the next *stop*. That's
 // a line, or conditional text with no line between it and the start of a group. Up to a stop, it
 // makes no difference which groups are flat, so only such text calls for a search.
+//
+// Later decisions go by bounds on what a search has read, and only search again to read further.
 
 part proofs/lookahead
 
+import ./bounds { Bounds }
 import ./ruler { Ruler }
 import ./rules { columns_needed, token_width }
 import ./tree { Token, Tree, Walk, tokens_of }
@@ -51,9 +54,10 @@ pub type Lookahead<A: Owned> {
   open_groups: List<Int> = [],
   // The positions of the ends of groups that have been read since the last stop.
   recent_ends: List<Int> = [],
-  // The last place from which a search found the rest of a line to overflow. Nested groups often
-  // end together, and this saves searching past all of their ends for each one.
-  dead_end: Place? = none,
+  // The position of the first token that was still unread after the last search.
+  searched_to: Int = 0,
+  // Bounds on the rest of the line from that position, from the one before it, and so on.
+  bounds: List<Bounds> = [Bounds {}],
   // The whole document.
   all: ProofOnly<List<Token<A>>>,
 }
@@ -73,7 +77,8 @@ pub type Lookahead<A: Owned> {
   claim @broken_offset == broken_offset_at(@all, @start + @queue.size, @ruler)
   claim @has_new_group == follows_new_group(@all, @start + @queue.size)
   claim are_recent(@recent_ends, @all, @start + @queue.size)
-  claim if @dead_end is some(place) { not fits_from(place, 0, @all, @width, @ruler) }
+  claim @searched_to <= @start + @queue.size and @bounds.size > 0
+  claim are_bounds(@bounds, @searched_to, @all, @ruler)
 
 // A position, and the column that the line would have reached there.
 type Place { at: Int, column: Int }
@@ -125,9 +130,10 @@ pub fn Lookahead.group_fits(edit self, column: Int) -> Bool {
   proof skip_flat_group(@all, @start + 1, 1, @ruler)
   end = @after_flat_group(Place { at: @start, column }, @width) else return false
   if @fits_by_totals(end) is some(fits) { return fits }
-  if @fits_by_search(end) { return true }
-  @dead_end = end
-  false
+  if @fits_by_bounds(end) is some(fits) { return fits }
+  fits = @fits_by_search(end)
+  @restart_bounds()
+  fits
 }
 
 // Returns the place just past a group that's printed flat, or none if that would pass the limit.
@@ -138,7 +144,7 @@ fn Lookahead.after_flat_group(edit self, group: Place, limit: Int) -> Place? {
   spec flat_column = group.column
     + offset_at(old @all, after, old @ruler)
     - offset_at(old @all, group.at, old @ruler)
-  claim @only_read_since(old self) and identical(@dead_end, old @dead_end)
+  claim @only_read_since(old self)
   claim (result is none) == (flat_column > limit)
   claim if result is some(place) {
     place.at == after and place.column == flat_column and after <= @start + @queue.size
@@ -190,6 +196,62 @@ fn Lookahead.fits_by_totals(edit self, from: Place) -> Bool? {
   }
 }
 
+// Whether the line can end within the width, or none if that depends on more than had been read
+// after the last search. Between two searches, this works out each position's bounds at most once.
+fn Lookahead.fits_by_bounds(edit self, from: Place) -> Bool? {
+  require @start <= from.at <= @start + @queue.size
+  claim @only_read_since(old self)
+  claim if result is some(fits) { fits == fits_from(from, 0, @all, @width, @ruler) }
+
+  while @searched_to - @bounds.size >= from.at {
+    decreases @searched_to - @bounds.size
+
+    @bounds.push(@next_bounds())
+  }
+
+  bounds = @bounds_at(from.at)
+  if from.column + bounds.least > @width { return false }
+  if bounds.most is some(most) and from.column + most <= @width { true } else { none }
+}
+
+// The bounds at the last position that has none yet, from those after it.
+fn Lookahead.next_bounds(self) -> Bounds {
+  require @start <= @searched_to - @bounds.size
+  claim result.hold(needed_at(@all, @searched_to - @bounds.size, @ruler))
+
+  at = @searched_to - @bounds.size
+  entry = @queue[at - @start]
+  if entry.item.token is :line(_) { return Bounds.zero() }
+  proof pass_one_token(@all, at, @ruler)
+  broken = @bounds_at(at + 1).plus(entry.item.broken)
+  if entry.item.token is not :group { return broken }
+
+  proof skip_flat_group(@all, at + 1, 1, @ruler)
+  if entry.skip_to is some(end) {
+    return broken.narrower(@bounds_at(end + 1).plus(@queue[end - @start].offset - entry.offset))
+  }
+
+  proof offsets_grow(@all, @start + @queue.size, group_end(@all, at + 1), @ruler)
+  broken.narrower(Bounds { least: @offset - entry.offset })
+}
+
+// Nothing is known of a position that's past the last search.
+fn Lookahead.bounds_at(self, at: Int) -> Bounds {
+  require @searched_to - @bounds.size < at
+  claim result.hold(needed_at(@all, at, @ruler))
+
+  if at > @searched_to { Bounds {} } else { @bounds[@searched_to - at] }
+}
+
+// Drops the bounds, so that they're worked out again from all that's now been read.
+fn Lookahead.restart_bounds(edit self) {
+  claim @only_read_since(old self)
+
+  @searched_to = @start + @queue.size
+  @bounds.clear()
+  @bounds.push(if @walk.is_finished() { Bounds.zero() } else { Bounds {} })
+}
+
 // Whether the line can end within the width. The groups around `from` are broken, and each one
 // after it may go either way. Breaking one usually ends the line sooner, so that's tried first, but
 // its conditional text may be narrower when it's flat.
@@ -211,7 +273,7 @@ fn Lookahead.fits_by_search(edit self, from: Place) -> Bool {
 
     invariant if entered.last() is some(group) { place.at <= group_end(@all, group.at + 1) }
     invariant are_nested(entered, @all)
-    invariant if entered.last() is some(group) and not @is_dead_end(place) {
+    invariant if entered.last() is some(group) and place.column <= @width {
       group_end(@all, place.at) == group_end(@all, group.at + 1)
     }
 
@@ -228,7 +290,7 @@ fn Lookahead.fits_by_search(edit self, from: Place) -> Bool {
       }
     }
 
-    if @is_dead_end(place) {
+    if place.column > @width {
       group = entered.pop() else return false
       if @after_flat_group(group, @width) is some(end) { place = end }
       continue
@@ -250,16 +312,11 @@ fn Lookahead.fits_by_search(edit self, from: Place) -> Bool {
   }
 }
 
-fn Lookahead.is_dead_end(self, place: Place) -> Bool {
-  place.column > @width
-    or (@dead_end is some(known) and known.at == place.at and known.column <= place.column)
-}
-
 // Reads the token at this position if it's the next unread one. Returns false at the document's
 // end.
 fn Lookahead.has_token(edit self, at: Int) -> Bool {
   require @start <= at <= @start + @queue.size
-  claim @only_read_since(old self) and identical(@dead_end, old @dead_end)
+  claim @only_read_since(old self)
   claim result == (at < @all.size) and result == (at < @start + @queue.size)
 
   at < @start + @queue.size or @read_token()
@@ -267,7 +324,7 @@ fn Lookahead.has_token(edit self, at: Int) -> Bool {
 
 // Adds one token to the queue. Returns false at the document's end.
 fn Lookahead.read_token(edit self) -> Bool {
-  claim @only_read_since(old self) and identical(@dead_end, old @dead_end)
+  claim @only_read_since(old self)
   claim result == (@start + old @queue.size < @all.size)
   claim @queue.size == old @queue.size + Int(result)
 

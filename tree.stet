@@ -102,6 +102,13 @@ pub fn Walk.next(edit self) -> Token<A>? {
   none
 }
 
+// This is true once `next` has returned none, and may be sooner if no token is left.
+pub fn Walk.is_finished(self) -> Bool {
+  claim if result { @remaining().is_empty() }
+
+  @steps.is_empty()
+}
+
 pub spec fn Walk.remaining(self) -> [Token<A>] { tokens_of_steps(@steps) }
 
 spec fn tokens_of_steps<A: Owned>(steps: [Step<A>]) -> [Token<A>] {

@@ -71,6 +71,18 @@ spec fn fits_from<A: Owned>(
     and place.column + columns_needed(all[place.at..], flat_depth, ruler.measure) <= width
 }
 
+// The fewest columns in which the line can end, from a position that's outside every flat group.
+spec fn needed_at<A: Owned>(all: [Token<A>], at: Int, ruler: Ruler) -> Int {
+  if 0 <= at <= all.size { columns_needed(all[at..], 0, ruler.measure) } else { 0 }
+}
+
+// Whether these hold at the position `last`, at the one before it, and so on.
+spec fn are_bounds<A: Owned>(bounds: [Bounds], last: Int, all: [Token<A>], ruler: Ruler) -> Bool {
+  opaque
+
+  every i, known in bounds { known.hold(needed_at(all, last - i, ruler)) }
+}
+
 // Whether an entry is right for the token at `at`, once the tokens before `unread` have been read.
 spec fn describes<A: Owned>(
   entry: Entry<A>,
