@@ -26,5 +26,6 @@
 - Indentation stops at the left margin, but nesting by -2 and then by 2 still cancels out.
 - An annotation that covers nothing still comes out, as an empty span. One that begins a line
   begins after the indentation.
+- An empty part keeps its separators in `join`, `spread`, `fill` and `comma_list`.
 - Lines end with LF, and none is added at the end of the output.
 - With a measure whose space is wider than 1, `render` rounds alignment down to whole spaces.

@@ -37,7 +37,7 @@ buy(
 | `annotate(value, doc)` | `doc`, with a value of your own type attached |
 | `join(docs, separator)` | The separator between each and the next |
 | `spread(docs)` | All on one line, or one on each |
-| `fill(docs)`, `paragraph(prose)` | As many parts, or words, on each line as fit |
+| `fill(docs)`, `paragraph(prose)` | As many parts, or words, on each line as fit. Each part is a group of its own |
 | `bracket(open, body, close)` | On one line, or with the body indented on lines of its own |
 | `comma_list(open, docs, close)` | The same with commas, and a `trailing_comma` if you ask |
 
@@ -116,7 +116,8 @@ Indexes and overflow are checked too, so a `nest` near the limit of an Int can p
 - Its speed, and very deep documents. test/scale.stet prints a million parts in many shapes, and
   test/repeats.stet prints generated ones at a width of 80 and with no limit. Their time limits
   catch quadratic time but not a small slowdown.
-- `spans_at`, and the shapes that combinators.stet builds. The laws hold of whatever those build.
+- `spans_at`, and the shapes that combinators.stet builds. The laws hold of whatever those build,
+  but it's only tested that annotating or regrouping their arguments leaves the layout alone.
 - That another program can add the package, run the examples above and pass its own proofs.
 
 Text and spans are also compared with a separate, slow model on generated documents.

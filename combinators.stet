@@ -17,7 +17,8 @@ pub fn join<A: Owned>(parts: [Doc<A>], separator: Doc<A>) -> Doc<A> {
 pub fn spread<A: Owned>(parts: [Doc<A>]) -> Doc<A> { group(join(parts, line())) }
 
 // Puts as many parts on each line as fit, with spaces between them. A part that doesn't fit whole
-// starts a new line, and only breaks if it doesn't fit there either.
+// starts a new line, and only breaks if it doesn't fit there either. Each part is a group, so put a
+// trailing comma after the `fill`, and not in its last part.
 pub fn fill<A: Owned>(parts: [Doc<A>]) -> Doc<A> {
   var filled = List<Doc<A>>()
   for at, part in parts {

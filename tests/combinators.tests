@@ -1,7 +1,8 @@
 import pretty {
-  Doc, bracket, comma_list, concat, fill, hang, hard_line, join, paragraph, spread, text,
+  Doc, bracket, comma_list, concat, empty, fill, group, hang, hard_line, if_broken, join, paragraph,
+  spread, text,
 }
-import ./shapes { Width }
+import ./shapes { Shape, Width, doc_of }
 
 fn words(all: Str) -> List<Doc> { all.words().map(word => text(word)) }
 
@@ -34,6 +35,25 @@ test "fill moves a part to a new line before it breaks it" {
 test "a forced line in one part doesn't stop the others from filling" {
   doc = fill(words("a b") + [join(words("c d"), hard_line())] + words("e f"))
   expect doc.render(80) == "a b\nc\nd e f"
+}
+
+test "each part that's filled is a group of its own" (shapes: List<Shape>, width: Width) {
+  parts = shapes.map(shape => doc_of(shape))
+  expect fill(parts).render(width) == fill(parts.map(part => group(part))).render(width)
+}
+
+test "conditional text in a filled part follows that part, and not the brackets around it" {
+  inside: Doc = fill([text("aaa,"), concat([text("bbb"), if_broken(",")])])
+  after: Doc = concat([fill(words("aaa, bbb")), if_broken(",")])
+  expect bracket(text("["), inside, text("]")).render(6) == "[\n  aaa,\n  bbb\n]"
+  expect bracket(text("["), after, text("]")).render(6) == "[\n  aaa,\n  bbb,\n]"
+}
+
+test "an empty part keeps its separators" {
+  parts: List<Doc> = [text("a"), empty(), text("b")]
+  expect join(parts, text("+")).render(80) == "a++b"
+  expect spread(parts).render(80) == "a  b"
+  expect fill(parts).render(80) == "a  b"
 }
 
 test "a list has its trailing comma only when it breaks" {

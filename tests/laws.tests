@@ -1,6 +1,7 @@
 // The rules that compare one printing with another, tried through the public interface.
 
-import pretty { Doc, concat, empty }
+import arrays
+import pretty { Doc, bracket, comma_list, concat, empty, fill, hang, join, spread }
 import random
 import ./shapes { Shape, Width, busy_shape, doc_of, rewritten }
 
@@ -68,6 +69,36 @@ test "a concatenation can be regrouped" (seed: u32, width: Width) {
   expect marked(concat([concat([a, b]), c]), width) == expected
   expect marked(concat([a, concat([b, c])]), width) == expected
   expect marked(concat([empty(), a, concat([b]), c, empty()]), width) == expected
+}
+
+// Each combinator that takes documents, given these parts. Any that are missing are empty.
+fn combinations(shapes: [Shape], change: fn(Shape) -> Shape) -> List<Doc<Int>> {
+  parts = shapes.map(shape => doc_of(change(shape)))
+  [a, b, c] = arrays.map([0, 1, 2], at => doc_of(change(shapes.get(at) else :concat([]))))
+  [
+    join(parts, a),
+    spread(parts),
+    fill(parts),
+    hang(1, a),
+    bracket(a, b, c),
+    comma_list("(", parts, ")"),
+    comma_list("(", parts, ")", trailing_comma: true),
+  ]
+}
+
+// The proved laws start from what a combinator built. They'd still hold of one that looked inside
+// its parts, as by skipping those that are empty.
+test "a combinator lays out its parts alike, however they're annotated or regrouped" (
+  shapes: List<Shape>,
+  width: Width,
+) {
+  given = combinations(shapes, shape => shape)
+  annotated = combinations(shapes, shape => :annotate(0, shape))
+  regrouped = combinations(shapes, shape => :concat([:concat([]), shape]))
+  for at, doc in given {
+    expect annotated[at].render(width) == doc.render(width)
+    expect marked(regrouped[at], width) == marked(doc, width)
+  }
 }
 
 // What each annotation covers, in the order that they begin.
