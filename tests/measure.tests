@@ -24,6 +24,12 @@ test "by default, width is a terminal's columns" {
   expect pair("日本", "e\u{301}").render(5) == "日本\ne\u{301}"
 }
 
+// The claims are about whichever measure is passed, so they say nothing of the defaults.
+test "events are measured in a terminal's columns by default too" {
+  doc = concat([text("日本e\u{301}"), align(pair("a", "b"))])
+  expect doc.layout(0).any(event => event is :new_line(5))
+}
+
 test "the user's function decides what fits" {
   expect pair("日本", "e").render(8, bytes) == "日本 e"
   expect pair("日本", "e").render(7, bytes) == "日本\ne"
@@ -46,6 +52,7 @@ test "scaling the measure and the width together changes nothing" (seed: u32, wi
   var rng = random.new(seed)
   doc = doc_of(busy_shape(edit rng))
   expect doc.render(width * 7, scaled(_, 7)) == doc.render(width)
+  expect doc.render_annotated(width * 7, scaled(_, 7)) == doc.render_annotated(width)
 }
 
 test "a negative measurement is refused" {
