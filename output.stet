@@ -2,6 +2,7 @@
 
 part of pretty
 
+// Callers have no use for this. Stet requires it to be exported, since `Event.output` returns it.
 pub type Output<A> = rules.Output<A>
 
 // One piece of output. It's `:text(Str)`, `:new_line(indentation)`, or the `:begin(annotation)` or
@@ -33,6 +34,7 @@ pub Layout<A: Owned> is Iterator {
       (old self).remaining(),
       if result is some(event) { [event.output()] + @remaining() } else { [] },
     )
+    claim if result is none { @remaining().is_empty() }
 
     event = @held.pop_front() else try @printer.next()
 
