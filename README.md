@@ -97,8 +97,9 @@ spans of `render_annotated` are proved to be exactly that. The laws in proved.st
 - Every group that you write is flat exactly when its line can then end within the width, and that
   line doesn't overflow. One with a `hard_line` or a newline in it always breaks. as_written.stet
   states this with all groups in place, so it covers those that `group` drops as having no choice.
-- Adding or removing annotations never changes the rendered text, and they come out properly nested.
-  Each has a span, whose bytes are just what's printed between its beginning and its end.
+- Adding or removing annotations never changes the rendered text or the other events, and they come
+  out properly nested. Each has a span, whose bytes are just what's printed between its beginning
+  and its end.
 - Regrouping a concatenation, at any depth, never changes the events.
 - Rendering ends, if your measure does.
 

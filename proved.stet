@@ -227,8 +227,28 @@ pub proof fn annotations_never_affect_the_layout(a: Doc<Int>, b: Doc<Int>, paper
     first == second
   }
 
-  text_ignores_annotations(a.tokens(), Page {}, paper.width, paper.measure)
-  text_ignores_annotations(b.tokens(), Page {}, paper.width, paper.measure)
+  events_ignore_annotations(a.tokens(), Page {}, paper.width, paper.measure)
+  text_ignores_annotations(layout_of(a.tokens(), paper.width, paper.measure), paper.measure)
+  events_ignore_annotations(b.tokens(), Page {}, paper.width, paper.measure)
+  text_ignores_annotations(layout_of(b.tokens(), paper.width, paper.measure), paper.measure)
+}
+
+// Nor do they change the other events, whose indentation `render` may have rounded.
+pub proof fn annotations_never_affect_other_events(a: Doc<Int>, b: Doc<Int>, paper: Paper) {
+  require are_alike(a, b, true)
+  claim if a.layout(paper.width, paper.measure) returns first
+      and b.layout(paper.width, paper.measure) returns second {
+    identical(bare_outputs(first.remaining()), bare_outputs(second.remaining()))
+  }
+
+  events_ignore_annotations(a.tokens(), Page {}, paper.width, paper.measure)
+  events_ignore_annotations(b.tokens(), Page {}, paper.width, paper.measure)
+}
+
+spec fn bare_outputs(outputs: [Output<Int>]) -> [Output<Int>] {
+  output = outputs.first() else return []
+  rest = bare_outputs(outputs[1..])
+  if output is :begin(_) | :end(_) { rest } else { [output] + rest }
 }
 
 // A generic function's claims are only proved for the calls that something makes.

@@ -195,7 +195,7 @@ proof fn bare_tokens_step(tokens: [Token<Int>]) {
   }
 }
 
-proof fn text_ignores_annotations(
+proof fn events_ignore_annotations(
   tokens: [Token<Int>],
   page: Page,
   width: Int,
@@ -204,13 +204,18 @@ proof fn text_ignores_annotations(
   spec whole = printed(tokens, page, width, measure)
   spec bare = printed(bare_tokens(tokens), page, width, measure)
   claim starts_blank(whole) == starts_blank(bare)
-  claim text_of(with_bare_blank_lines(whole), measure)
-    == text_of(with_bare_blank_lines(bare), measure)
+  claim identical(bare_outputs(with_bare_blank_lines(whole)), with_bare_blank_lines(bare))
 
   if tokens.first() is some(token) {
     bare_tokens_step(tokens)
     fitting_ignores_annotations(tokens[1..], 1, measure)
     after = page_after(token, is_flat_at(tokens, page, width, measure), page, measure)
-    text_ignores_annotations(tokens[1..], after, width, measure)
+    events_ignore_annotations(tokens[1..], after, width, measure)
   }
+}
+
+proof fn text_ignores_annotations(outputs: [Output<Int>], measure: fn(Str) -> Int) {
+  claim text_of(bare_outputs(outputs), measure) == text_of(outputs, measure)
+
+  if not outputs.is_empty() { text_ignores_annotations(outputs[1..], measure) }
 }
