@@ -3,9 +3,13 @@
 ## Open questions about the spec
 - **What does "fits" count?** Taken to be the group on one line, and whatever has to follow it on
   that line, such as a closing bracket. Later groups on the line may be flat or broken, whichever
-  lets it fit.
+  lets it fit. That needs a search, which can be slow on a very wide page. Taking later groups as
+  broken would need none, but would break some groups that could have stayed on one line.
 - **What does a newline inside text mean?** Taken to be part of the text, as in a multi-line string
   literal. It's printed as it is, with no indentation after it, and the groups around it break.
+- **How wide is a tab?** Taken to be 0 by default, so a line with tabs can overflow on a terminal,
+  and `align` after one is off. It could count to the next tab stop instead, which a user's measure
+  can't do, since it isn't told the column.
 
 ## Rules that must always hold
 1. Changing the width changes only whitespace and conditional text. None of my text is lost,

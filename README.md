@@ -78,16 +78,19 @@ fn main() {
 demo/main.stet prints an expression in colour, and finds the terms under a click.
 
 Width is counted in a terminal's columns, where a tab or other control character has none. To count
-another way, such as in pixels, pass a named `fn(Str) -> Int` after the width. It's given each piece
-of text separately, and a negative answer panics. The width and each `:new_line`'s indentation are
-then in its units, while `nest` still counts spaces.
+another way, such as in pixels, pass a named `fn(Str) -> Int` after the width. The width and each
+`:new_line`'s indentation are then in its units, while `nest` still counts spaces. Each piece of
+text is measured separately, so don't split an emoji or a ligature between two.
 
-Only the current line is read ahead. Time is in proportion to the size of the document and of its
-output, however deeply it's nested, and a million parts take under a second. The exception is a
-group with conditional text before its first line, or with conditional text and no line. A line with
-one is searched again whenever a decision has to read further along it. At worst that multiplies the
-time by the width, so it can be slow when thousands of groups overflow a page that's thousands of
-columns wide. A trailing comma comes after a line, and needs no search.
+Only the current line is read ahead. A `:new_line` belongs to the line that it starts, and reads
+enough of that line to tell whether it's blank.
+
+Time is in proportion to the size of the document and of its output, however deeply it's nested, and
+a million parts take under a second. The exception is a group with conditional text before its first
+line, or with conditional text and no line. A line with one is searched again whenever a decision
+has to read further along it. At worst that multiplies the time by the width, so it can be slow when
+thousands of groups overflow a page that's thousands of columns wide. A trailing comma comes after a
+line, and needs no search.
 
 ## What's proved
 rules.stet states the layout plainly. The events of `layout`, the text of `render`, and the text and
@@ -104,12 +107,13 @@ spans of `render_annotated` are proved to be exactly that. The laws in proved.st
 - Rendering ends, if your measure does.
 
 **Where the proofs stop.** They're checked here for `Int` annotations and the default measure, whose
-widths are taken as right. If a claim of yours relies on one of the package's, Stet proves that
-again for your own types and measure. They cover calls that return, and don't show that a call won't
-panic.
+widths are taken as right. A line's width is the sum of its pieces'. If a claim of yours relies on
+one of the package's, Stet proves that again for your own types and measure. They cover calls that
+return, and don't show that a call won't panic.
 
-**Checked at run time.** A negative measurement panics, and so does a newline in `if_broken`.
-Indexes and overflow are checked too, so a `nest` near the limit of an Int can panic.
+**Checked at run time.** A measurement below 0 or above 2^56 panics, and so does a newline in
+`if_broken`. Indexes and overflow are checked too, so it panics if the nesting, or the total width
+of all the text, passes the limit of an Int.
 
 **Only tested.**
 - How far it reads ahead. On generated documents, it measures no text past the first place that
