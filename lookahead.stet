@@ -231,7 +231,6 @@ fn Lookahead.next_bounds(self) -> Bounds {
     return broken.narrower(@bounds_at(end + 1).plus(@queue[end - @start].offset - entry.offset))
   }
 
-  proof offsets_grow(@all, @start + @queue.size, group_end(@all, at + 1), @ruler)
   broken.narrower(Bounds { least: @offset - entry.offset })
 }
 

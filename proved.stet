@@ -227,6 +227,7 @@ pub proof fn annotations_never_affect_the_layout(a: Doc<Int>, b: Doc<Int>, paper
     first == second
   }
 
+  // Each document has the text of its bare tokens, and those are the same.
   events_ignore_annotations(a.tokens(), Page {}, paper.width, paper.measure)
   text_ignores_annotations(layout_of(a.tokens(), paper.width, paper.measure), paper.measure)
   events_ignore_annotations(b.tokens(), Page {}, paper.width, paper.measure)
