@@ -1,6 +1,5 @@
 // The rules that compare one printing with another, tried through the public interface.
 
-import arrays
 import pretty { Doc, bracket, comma_list, concat, empty, fill, hang, join, spread }
 import random
 import ./shapes { Shape, Width, busy_shape, doc_of, rewritten }
@@ -74,7 +73,8 @@ test "a concatenation can be regrouped" (seed: u32, width: Width) {
 // Each combinator that takes documents, given these parts. Any that are missing are empty.
 fn combinations(shapes: [Shape], change: fn(Shape) -> Shape) -> List<Doc<Int>> {
   parts = shapes.map(shape => doc_of(change(shape)))
-  [a, b, c] = arrays.map([0, 1, 2], at => doc_of(change(shapes.get(at) else :concat([]))))
+  missing = doc_of(change(:concat([])))
+  (a, b, c) = (parts.get(0) else missing, parts.get(1) else missing, parts.get(2) else missing)
   [
     join(parts, a),
     spread(parts),
