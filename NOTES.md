@@ -1,28 +1,36 @@
 # Notes
 
 ## Open questions about the spec
-- **What does "fits" count?** Taken to be the group on one line, and whatever has to follow it on
-  that line, such as a closing bracket. Later groups on the line may be flat or broken, whichever
-  lets it fit. That needs a search, which can be slow on a very wide page. Taking later groups as
-  broken would need none, but would break some groups that could have stayed on one line.
-- **What does a newline inside text mean?** Taken to be part of the text, as in a multi-line string
-  literal. It's printed as it is, with no indentation after it, and the groups around it break.
-- **How wide is a tab?** Taken to be 0 by default, so a line with tabs can overflow on a terminal,
-  and `align` after one is off. It could count to the next tab stop instead, which a user's measure
-  can't do, since it isn't told the column.
+None.
 
 ## Rules that must always hold
-1. Changing the width changes only whitespace and conditional text. None of my text is lost,
-   repeated or moved.
+1. Changing the width changes only whitespace and conditional text, which includes a wrapped
+   comment's repeated markers. None of my text is lost or repeated, and only comments move.
 2. A group stays on one line if it fits, and breaks otherwise. Its conditional text follows that
-   choice.
+   choice. A comment and the space before it never count toward fitting.
 3. Adding or removing annotations never changes the layout.
-4. My annotations come out properly nested, around the text that I gave them.
+4. My annotations come out properly nested, and every character of my text and comments is covered
+   by exactly those that I wrote around it. Each has one span, unless it begins or ends while a
+   comment waits. One around just a comment has one span, exactly that comment.
 5. Regrouping a concatenation never changes the result.
 6. A decision looks no further than the end of the current line.
 7. A long or deeply nested document prints without overflowing the stack.
+8. A comment waits for the first line, soft line or hard line after it, or else for the end of the
+   output. That break is always taken, and every group around it breaks.
+9. Nothing ever follows a comment on its line, at any width.
+10. No comment is lost or repeated, and each comes between the same two pieces of my unconditional
+    text at every width.
+11. Time is in proportion to the document and its output, however many comments wait for one break.
+    The one exception is the slow case in README.md.
 
 ## Other rules
+- "Fits" counts the group on one line, and whatever has to follow it on that line. Later groups on
+  the line may be flat or broken, whichever lets it fit. The slow search that this can take is
+  accepted.
+- A newline inside text is part of that text, as in a multi-line string literal.
+- A tab has no width by default.
+- Each filled part is its own group.
+- A measurement above 2^56 panics, and so does nesting or a total width past the limit of an Int.
 - A line with no text isn't indented. Whitespace is never trimmed otherwise, so a flat `line` just
   before a break leaves a space at the end of its line.
 - Conditional text follows the nearest group around it, and is broken outside every group.
@@ -33,3 +41,9 @@
 - An empty part keeps its separators in `join`, `spread`, `fill` and `comma_list`.
 - Lines end with LF, and none is added at the end of the output.
 - With a measure whose space is wider than 1, `render` rounds alignment down to whole spaces.
+- A flat `line`'s space counts as text on its line, so a comment after it still gets its own space.
+- The space before a comment is covered only by the annotations that are around both that comment
+  and its break. The line break between two comments is covered by those around both.
+- An annotation around a comment leaves no empty span where it was written, unless it also holds
+  conditional text that prints nothing, or an annotation that covers nothing.
+- Only LF counts as a newline in a marker or a kept comment, as it does in text.
