@@ -12,9 +12,11 @@
 part proofs/lookahead
 
 import ./bounds { Bounds }
+import ./outline { Outline }
+import ./placer { Placer }
 import ./ruler { Ruler }
 import ./rules { columns_needed, token_width }
-import ./tree { Token, Tree, Walk, tokens_of }
+import ./tree { Token, Tree, tokens_of }
 
 // A token, and its width in a flat group and in a broken one.
 pub data Measured<A: Owned> { token: Token<A>, flat: Int, broken: Int }
@@ -38,7 +40,7 @@ type Entry<A: Owned> {
 
 // A token's position is the number of tokens before it in the document.
 pub type Lookahead<A: Owned> {
-  walk: Walk<A>,
+  source: Placer<A>,
   pub readonly width: Int,
   pub readonly ruler: Ruler,
   queue: Deque<Entry<A>> = Deque(),
@@ -62,7 +64,7 @@ pub type Lookahead<A: Owned> {
   all: ProofOnly<List<Token<A>>>,
 }
   claim 0 <= @start and @start + @queue.size <= @all.size
-  claim identical(@walk.remaining(), @all[@start + @queue.size..])
+  claim identical(@source.remaining(), @all[@start + @queue.size..])
   claim @offset == offset_at(@all, @start + @queue.size, @ruler)
   claim every i, entry in @queue {
     describes(entry, @all, @start + i, @start + @queue.size, @ruler)
@@ -83,11 +85,16 @@ pub type Lookahead<A: Owned> {
 // A position, and the column that the line would have reached there.
 type Place { at: Int, column: Int }
 
-pub fn Lookahead.new(tree: Tree<A>, width: Int, take ruler: Ruler) -> Lookahead<A> {
+pub fn Lookahead.new(
+  tree: Tree<A>,
+  outline: Outline,
+  width: Int,
+  take ruler: Ruler,
+) -> Lookahead<A> {
   claim identical(result.remaining(), tokens_of(tree))
   claim result.width == width and identical(result.ruler, old ruler)
 
-  Lookahead { walk: Walk.new(tree), width, ruler, all: proof_only(tokens_of(tree)) }
+  Lookahead { source: Placer.new(tree, outline), width, ruler, all: proof_only(tokens_of(tree)) }
 }
 
 // The tokens that `peek` has yet to return.
@@ -248,7 +255,7 @@ fn Lookahead.restart_bounds(edit self) {
 
   @searched_to = @start + @queue.size
   @bounds.clear()
-  @bounds.push(if @walk.is_finished() { Bounds.zero() } else { Bounds {} })
+  @bounds.push(if @source.is_finished() { Bounds.zero() } else { Bounds {} })
 }
 
 // Whether the line can end within the width. The groups around `from` are broken, and each one
@@ -327,7 +334,7 @@ fn Lookahead.read_token(edit self) -> Bool {
   claim result == (@start + old @queue.size < @all.size)
   claim @queue.size == old @queue.size + Int(result)
 
-  token = @walk.next() else return false
+  token = @source.next() else return false
   at = @start + @queue.size
   if token is :group { @open_groups.push(at) }
   if token is :end_group and @open_groups.pop() is some(group) and group >= @start {

@@ -5,6 +5,7 @@ pub module
 part combinators, output
 
 import unicode
+import ./outline { Outline }
 import ./printer
 import ./ruler { Ruler }
 import ./rules
@@ -14,6 +15,7 @@ import ./tree { Line, Token, Tree, tokens_of, tokens_of_all }
 pub type Doc<A: Owned = ()> {
   internal readonly tree: Frozen<Tree<A>>,
   internal readonly choice: Choice,
+  outline: Outline = Outline {},
 }
   claim (@choice is :must_break) == has_forced_line(tokens_of(@tree.value))
 
@@ -42,6 +44,7 @@ fn Doc.of_line(kind: Line) -> Doc<A> {
   Doc {
     tree: Frozen.of(:line(kind)),
     choice: if kind.is_forced { :must_break } else { :flat_or_broken },
+    outline: Outline { has_break: kind.takes_comments },
   }
 }
 
@@ -108,13 +111,31 @@ pub fn if_broken<A: Owned>(broken: Str, flat: Str = "") -> Doc<A> {
   Doc { tree: Frozen.of(:conditional(broken, flat)), choice: :flat_or_broken }
 }
 
+// A line comment, such as "// why", which is printed as it is. It waits for the first `line`,
+// `soft_line` or `hard_line` after it, which then always breaks, along with every group around that
+// line. It never counts toward whether a group fits.
+pub fn comment<A: Owned>(content: Str) -> Doc<A> {
+  require not content.has('\n')
+
+  if content.is_empty() { return empty() }
+  Doc {
+    tree: Frozen.of(:comment(content)),
+    choice: :nothing,
+    outline: Outline { ends_waiting: true },
+  }
+}
+
 // Prints the parts one after another.
 pub fn concat<A: Owned>(parts: [Doc<A>]) -> Doc<A> {
   claim identical(result.tokens(), joined_tokens(parts))
   claim result.choice == choice_of_all(parts)
 
   proof joining_trees(parts)
-  Doc { tree: Frozen.of(:sequence(parts.map(part => part.tree))), choice: choice_of_all(parts) }
+  Doc {
+    tree: Frozen.of(:sequence(parts.map(part => part.tree))),
+    choice: choice_of_all(parts),
+    outline: outline_of_all(parts),
+  }
 }
 
 proof fn joining_trees<A: Owned>(parts: [Doc<A>]) {
@@ -133,12 +154,22 @@ fn choice_of_all<A: Owned>(parts: [Doc<A>]) -> Choice {
   if parts.any(part => part.choice is :flat_or_broken) { :flat_or_broken } else { :nothing }
 }
 
+fn outline_of_all<A: Owned>(parts: [Doc<A>]) -> Outline {
+  var outline = Outline {}
+  for part in parts { outline = outline.followed_by(part.outline) }
+  outline
+}
+
 // Indents the lines that start inside `doc` by `spaces` more. A negative number indents them less.
 pub fn nest<A: Owned>(spaces: Int, doc: Doc<A>) -> Doc<A> {
   claim identical(result.tokens(), [:indent(:by(spaces))] + doc.tokens() + [:end_indent])
   claim result.choice == doc.choice
 
-  Doc { tree: Frozen.of(:indented(:by(spaces), doc.tree)), choice: doc.choice }
+  Doc {
+    tree: Frozen.of(:indented(:by(spaces), doc.tree)),
+    choice: doc.choice,
+    outline: doc.outline,
+  }
 }
 
 // Indents the lines that start inside `doc` to the column where it begins.
@@ -146,7 +177,7 @@ pub fn align<A: Owned>(doc: Doc<A>) -> Doc<A> {
   claim identical(result.tokens(), [:indent(:to_column)] + doc.tokens() + [:end_indent])
   claim result.choice == doc.choice
 
-  Doc { tree: Frozen.of(:indented(:to_column, doc.tree)), choice: doc.choice }
+  Doc { tree: Frozen.of(:indented(:to_column, doc.tree)), choice: doc.choice, outline: doc.outline }
 }
 
 // Keeps `doc` on one line if it fits there, along with whatever has to follow it on that line.
@@ -162,7 +193,7 @@ pub fn group<A: Owned>(doc: Doc<A>) -> Doc<A> {
   // A group that has to break is the same as none. So is one with nothing of its own to decide,
   // since if it fits on one line, then so does each group inside it. proved.stet has the law.
   if doc.choice is :flat_or_broken {
-    Doc { tree: Frozen.of(:group(doc.tree)), choice: :nothing }
+    Doc { tree: Frozen.of(:group(doc.tree, doc.outline)), choice: :nothing, outline: doc.outline }
   } else {
     doc
   }
@@ -173,5 +204,9 @@ pub fn annotate<A: Owned>(take annotation: A, doc: Doc<A>) -> Doc<A> {
   claim identical(result.tokens(), [:begin(old annotation)] + doc.tokens() + [:end(old annotation)])
   claim result.choice == doc.choice
 
-  Doc { tree: Frozen.of(:annotated(annotation, doc.tree)), choice: doc.choice }
+  Doc {
+    tree: Frozen.of(:annotated(annotation, doc.tree)),
+    choice: doc.choice,
+    outline: doc.outline,
+  }
 }

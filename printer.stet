@@ -1,6 +1,7 @@
 // Turns a document's tokens into the events of one layout.
 
 import ./lookahead { Lookahead, Measured }
+import ./outline { Outline }
 import ./ruler { Ruler }
 import ./rules { Output, Page, output_of, page_after, printed }
 import ./tree { Tree, tokens_of }
@@ -27,6 +28,8 @@ pub type Printer<A: Owned> { tokens: Lookahead<A>, cursor: Cursor = Cursor {} }
 
 type Cursor {
   column: Int = 0,
+  // Whether the current line has any text yet, even of no width.
+  has_text: Bool = false,
   // This may be negative, so that nesting by -2 and then by 2 leaves it as it was.
   indent: Int = 0,
   outer_indents: List<Int> = [],
@@ -34,10 +37,10 @@ type Cursor {
   flat_depth: Int = 0,
 }
 
-pub fn Printer.new(tree: Tree<A>, width: Int, take ruler: Ruler) -> Printer<A> {
+pub fn Printer.new(tree: Tree<A>, outline: Outline, width: Int, take ruler: Ruler) -> Printer<A> {
   claim identical(result.remaining(), printed(tokens_of(tree), Page {}, width, old ruler.measure))
 
-  Printer { tokens: Lookahead.new(tree, width, ruler) }
+  Printer { tokens: Lookahead.new(tree, outline, width, ruler) }
 }
 
 pub spec fn Printer.remaining(self) -> [Output<A>] {
@@ -81,13 +84,19 @@ fn Cursor.print<A: Owned>(edit self, item: Measured<A>, is_flat: Bool, ruler: Ru
 
   @column += if is_flat { item.flat } else { item.broken }
   match item.token {
-    :text(text) => return text_event(text)
-    :conditional(broken, flat) => return text_event(if is_flat { flat } else { broken })
+    :text(text) => return @write(text)
+    :conditional(broken, flat) => return @write(if is_flat { flat } else { broken })
+    :line(:end_of_code) => if @has_text {
+      @column += ruler.space
+      return :text(" ")
+    }
     :line(line) => {
-      if is_flat and not line.is_forced { return text_event(line.flat) }
+      if is_flat and not line.is_forced { return @write(line.flat) }
       @column = if line is :verbatim { 0 } else { max(@indent, 0) }
+      @has_text = false
       return :new_line(@column)
     }
+    :comment(_) => panic("a comment wasn't placed")
     :indent(indent) => {
       @outer_indents.push(@indent)
       @indent = match indent {
@@ -105,6 +114,10 @@ fn Cursor.print<A: Owned>(edit self, item: Measured<A>, is_flat: Bool, ruler: Ru
   none
 }
 
-fn text_event<A: Owned>(text: Str) -> Event<A>? {
-  if text.is_empty() { none } else { :text(text) }
+fn Cursor.write<A: Owned>(edit self, text: Str) -> Event<A>? {
+  from text
+
+  if text.is_empty() { return none }
+  @has_text = true
+  :text(text)
 }

@@ -1,11 +1,15 @@
 // How a document is stored, and the walk that turns it into a stream of tokens.
 
-// A place where a line may end. `flat` is what it prints if it doesn't.
-pub table Line | flat: Str | is_forced: Bool {
-  space        | " "       | false
-  soft         | ""        | false
-  hard         | ""        | true
-  verbatim     | ""        | true
+import ./outline { Outline }
+
+// A place where a line may end. `flat` is what it prints if it doesn't. The placer puts
+// `end_of_code` before a line's comment, and the groups before it take the line to end there.
+pub table Line | flat: Str | is_forced: Bool | takes_comments: Bool {
+  space        | " "       | false           | true
+  soft         | ""        | false           | true
+  hard         | ""        | true            | true
+  verbatim     | ""        | true            | false
+  end_of_code  | ""        | true            | false
 }
 
 pub type Indent = by(Int) | to_column
@@ -15,9 +19,10 @@ pub type Tree<A: Owned> =
   // The text for a broken group, and the text for a flat one.
   | conditional(Text, Text)
   | line(Line)
+  | comment(Text)
   | sequence(List<Frozen<Tree<A>>>)
   | indented(Indent, Frozen<Tree<A>>)
-  | group(Frozen<Tree<A>>)
+  | group(Frozen<Tree<A>>, Outline)
   | annotated(A, Frozen<Tree<A>>)
 
 // Sequences leave no token of their own, so nothing after the walk can tell how they were grouped.
@@ -25,6 +30,7 @@ pub type Token<A: Owned> =
   | text(Str)
   | conditional(Str, Str)
   | line(Line)
+  | comment(Str)
   | indent(Indent)
   | end_indent
   | group
@@ -38,9 +44,10 @@ pub spec fn tokens_of<A: Owned>(tree: Tree<A>) -> [Token<A>] {
     :text(text) => [:text(text)]
     :conditional(broken, flat) => [:conditional(broken, flat)]
     :line(line) => [:line(line)]
+    :comment(content) => [:comment(content)]
     :sequence(trees) => tokens_of_all(trees)
     :indented(indent, inner) => [:indent(indent)] + tokens_of(inner.value) + [:end_indent]
-    :group(inner) => [:group] + tokens_of(inner.value) + [:end_group]
+    :group(inner, _) => [:group] + tokens_of(inner.value) + [:end_group]
     :annotated(annotation, inner) =>
       [:begin(annotation)] + tokens_of(inner.value) + [:end(annotation)]
   }
@@ -51,7 +58,11 @@ pub spec fn tokens_of_all<A: Owned>(trees: [Frozen<Tree<A>>]) -> [Token<A>] {
 }
 
 // The walk keeps its own stack, since a document can be deeper than the call stack allows.
-pub type Walk<A: Owned> { steps: List<Step<A>> }
+pub type Walk<A: Owned> {
+  steps: List<Step<A>>,
+  // The outline of the last group that began.
+  pub readonly latest_group: Outline = Outline {},
+}
 
 type Step<A: Owned> = visit(read Tree<A>) | visit_all([Frozen<Tree<A>>]) | emit(Token<A>)
 
@@ -82,12 +93,14 @@ pub fn Walk.next(edit self) -> Token<A>? {
         :text(text) => return :text(text)
         :conditional(broken, flat) => return :conditional(broken, flat)
         :line(line) => return :line(line)
+        :comment(content) => return :comment(content)
         :sequence(trees) => @steps.push(:visit_all(trees))
         :indented(indent, inner) => {
           @steps.extend([:emit(:end_indent), :visit(inner.value)])
           return :indent(indent)
         }
-        :group(inner) => {
+        :group(inner, outline) => {
+          @latest_group = outline
           @steps.extend([:emit(:end_group), :visit(inner.value)])
           return :group
         }

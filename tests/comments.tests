@@ -1,0 +1,84 @@
+import pretty {
+  Doc, comma_list, comment, concat, fill, group, hard_line, if_broken, line, nest, soft_line, text,
+}
+import sim
+import tasks
+
+fn shown(parts: [Doc], width: Int = 80) -> Text { concat(parts).render(width) }
+fn pair(first: Str, second: Str) -> Doc { group(concat([text(first), line(), text(second)])) }
+fn arguments(items: [Doc]) -> Doc { comma_list("(", items, ")", trailing_comma: true) }
+
+test "a comment lands after the comma, and breaks its list" {
+  items: List<Doc> = [
+    concat([text("a"), comment("// first")]),
+    concat([text("b"), comment("// last")]),
+  ]
+  expect comma_list("[", items, "]", trailing_comma: true).render(each(80, 1, Int.max_value()))
+    == "[\n  a, // first\n  b, // last\n]"
+}
+
+test "a comment doesn't count toward whether a group fits" {
+  call = concat([text("f"), arguments([text("a"), text("b")])])
+  doc = group(concat([call, comment("// runs past the margin"), text(";")]))
+  expect doc.render(8) == "f(a, b); // runs past the margin"
+  expect doc.render(7) == "f(\n  a,\n  b,\n); // runs past the margin"
+}
+
+test "a comment breaks a later group that has its break" {
+  call = concat([text("g"), arguments([text("x")])])
+  expect shown([text("f"), comment("// why"), arguments([call, text("y")])])
+    == "f( // why\n  g(x),\n  y,\n)"
+}
+
+test "comments that wait for one break line up" {
+  second: Doc = concat([text("2"), comment("# two"), text(","), comment("# even")])
+  expect fill([text("1,"), second, text("3,"), text("4")]).render(80)
+    == "1, 2, # two\n      # even\n3, 4"
+}
+
+test "a comment never lands inside text" {
+  expect shown([
+    text("s = "),
+    comment("// raw"),
+    text("\"p\nq\""),
+    text(";"),
+    hard_line(),
+    text("t"),
+  ]) == "s = \"p\nq\"; // raw\nt"
+}
+
+test "a group around a comment, but not around its break, may stay flat" {
+  doc: Doc = group(concat([text("a"), line(), text("b"), comment("# c"), if_broken("!", "?")]))
+  expect shown([doc, line(), text("d")], 4) == "a b? # c\nd"
+  expect shown([doc, line(), text("d")], 3) == "a\nb! # c\nd"
+}
+
+test "a group that's used twice breaks only where a comment waits" {
+  shared = pair("a", "b")
+  expect shown([shared, comment("# c"), shared, shared]) == "a ba # c\nba b"
+}
+
+test "an earlier group can't count on a group that a comment breaks being flat" {
+  next: Doc = group(concat([if_broken("begin", "("), soft_line(), text("x")]))
+  expect shown([pair("a", "b"), comment("# c"), next], 8) == "a bbegin # c\nx"
+  expect shown([pair("a", "b"), comment("# c"), next], 7) == "a\nbbegin # c\nx"
+}
+
+test "no space goes before a comment on a line with no text" {
+  expect shown([comment("# a"), comment("# b")]) == "# a\n# b"
+  expect shown([text("x"), nest(2, concat([line(), text(""), comment("# a"), comment("# b")]))])
+    == "x\n  # a\n  # b"
+  expect shown([comment("# a"), text("x\n")]) == "x\n# a"
+  expect shown([text("\t"), comment("# a")]) == "\t # a"
+  expect shown([group(line()), comment("# a")]) == "  # a"
+}
+
+test "an empty comment is the empty document" {
+  expect shown([group(concat([text("x"), comment(""), line(), text("y")]))]) == "x y"
+}
+
+test "a comment with a newline is refused" {
+  sim.allow_panics(1)
+  content = each("\n", "// a\nb")
+  expect tasks.isolated(() => shown([comment(content)])) fails tasks.StopReport { .. }
+}
