@@ -1,5 +1,9 @@
 // Moves each comment to just before the break that it waits for. That doesn't depend on the width,
 // so it's done to the tokens before they're laid out.
+//
+// An annotation may cover both code and comments that wait. Among either, it only begins once it
+// has something there to cover. It's only split by the waits in which it begins and ends, so the
+// tokens that are added stay in proportion to the document.
 
 import ./outline { Outline }
 import ./tree { Token, Tree, Walk }
@@ -9,7 +13,15 @@ pub type Placer<A: Owned> {
   has_comments: Bool,
   // How many groups that no comment breaks are around the walk. They're always the innermost.
   kept_groups: Int = 0,
-  // The comments that are waiting.
+  // The annotations around the walk, outermost first.
+  open: List<read A> = [],
+  // How many of those have begun in the code.
+  shown_depth: Int = 0,
+  // How many are around the last comment that's waiting.
+  held_depth: Int = 0,
+  // How many are around every comment that's waiting. These don't begin again in `held`.
+  shared_depth: Int = 0,
+  // The comments that are waiting, with their annotations and the lines between them.
   held: Deque<Token<A>> = Deque(),
   // The tokens that come next.
   ready: Deque<Token<A>> = Deque(),
@@ -59,21 +71,71 @@ fn Placer.keeps(edit self, token: Token<A>) -> Bool {
 
 fn Placer.move(edit self, take token: Token<A>) {
   match token {
-    :comment(_) => {
-      if not @held.is_empty() { @held.push_back(:line(:hard)) }
-      @held.push_back(token)
-    }
+    // This mustn't give an annotation around just a comment a second span.
+    :text(text) if text.is_empty() => {}
+    :begin(annotation) => @open.push(annotation)
+    :end(_) => @end_annotation()
+    :comment(_) => @hold(token)
     :line(line) if line.takes_comments and not @held.is_empty() => {
       @land()
       @ready.push_back(:line(:hard))
     }
-    else => @ready.push_back(token)
+    :text(_) | :conditional(_, _) | :line(_) => @show(token)
+    :indent(_) | :end_indent | :group | :end_group => @ready.push_back(token)
   }
 }
 
+// Leaves a token where it was written.
+fn Placer.show(edit self, take token: Token<A>) {
+  @show_annotations(@open.size)
+  @ready.push_back(token)
+}
+
+fn Placer.hold(edit self, take comment: Token<A>) {
+  if @held.is_empty() {
+    @shared_depth = @open.size
+  } else {
+    @held.push_back(:line(:hard))
+    for at in @held_depth..@open.size { @held.push_back(:begin(@open[at])) }
+  }
+
+  @held_depth = @open.size
+  @held.push_back(comment)
+}
+
+fn Placer.end_annotation(edit self) {
+  depth = @open.size
+  annotation = @open[depth - 1]
+  has_comment = not @held.is_empty() and @held_depth == depth
+  if @shown_depth == depth or not has_comment {
+    @show(:end(annotation))
+    @shown_depth -= 1
+  }
+
+  if has_comment {
+    @held.push_back(:end(annotation))
+    @held_depth -= 1
+    if @shared_depth == depth {
+      @held.push_front(:begin(annotation))
+      @shared_depth -= 1
+    }
+  }
+
+  _ = @open.pop()
+}
+
 fn Placer.land(edit self) {
+  @show_annotations(@shared_depth)
   @ready.push_back(:line(:end_of_code))
   @ready.push_back(:indent(:to_column))
   while @held.pop_front() is some(token) { @ready.push_back(token) }
-  @ready.push_back(:end_indent)
+  @shown_depth = @held_depth
+  @show(:end_indent)
+}
+
+// Begins or ends annotations, until the code is inside just the first `depth` of them.
+fn Placer.show_annotations(edit self, depth: Int) {
+  for at in @shown_depth..depth { @ready.push_back(:begin(@open[at])) }
+  for at in reverse depth..@shown_depth { @ready.push_back(:end(@open[at])) }
+  @shown_depth = depth
 }

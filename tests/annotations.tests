@@ -1,4 +1,4 @@
-import pretty { Doc, Span, annotate, concat, empty, group, if_broken, line, nest, text }
+import pretty { Doc, Span, annotate, comment, concat, empty, group, if_broken, line, nest, text }
 
 fn tagged(doc: Doc<Text>, width: Int) -> Text {
   var out = ""
@@ -60,4 +60,39 @@ test "spans give each annotation's bytes, and find the terms under a click" {
   expect shown.spans_at(5).map(span => span.annotation) == [1, 3]
   expect shown.spans_at(2).map(span => span.annotation) == [1]
   expect shown.spans_at(each(-1, 6)).is_empty()
+}
+
+test "annotations follow their comment, and don't gain the text that it waited past" {
+  first: Doc<Int> = annotate(1, concat([text("a"), annotate(2, comment("// c"))]))
+  second: Doc<Int> = annotate(3, concat([text(","), line(), text("b")]))
+  shown = group(concat([first, second])).render_annotated(80)
+  expect shown.text == "a, // c\nb"
+  expect shown.spans_at(0).map(span => span.annotation) == [1]
+  expect shown.spans_at(each(1, 7, 8)).map(span => span.annotation) == [3]
+  expect shown.spans_at(2).is_empty()
+  expect shown.spans_at(each(3..7)).map(span => span.annotation) == [1, 2]
+  expect shown.spans.filter(span => span.annotation == 2)
+    == [Span { annotation: 2, start: 3, end: 7 }]
+}
+
+test "an annotation around just a comment has one span, whatever else prints nothing there" {
+  note: Doc<Text> = group(nest(2, concat([text(""), comment("# c"), comment(""), text("")])))
+  doc: Doc<Text> = annotate("a", annotate("b", note))
+  expect tagged(concat([doc, text("x"), doc]), 80) == "x <a><b># c</b></a>\n  <a><b># c</b></a>"
+}
+
+test "an annotation around a comment and its break has one span" {
+  doc: Doc<Text> = annotate("a", concat([comment("# c"), text("x"), line(), text("y")]))
+  expect tagged(doc, 80) == "<a>x # c\ny</a>"
+}
+
+test "an annotation around nothing comes out once while a comment waits" {
+  doc: Doc<Text> = concat([comment("# c"), annotate("a", empty()), annotate("b", line())])
+  expect tagged(doc, 80) == "<a></a># c<b>\n</b>"
+}
+
+test "an annotation that's split needn't be copyable" {
+  doc: Doc<Handle> = annotate(Handle { id: 7 }, concat([text("x"), comment("# c")]))
+  whole: Doc<Handle> = concat([doc, text(";")])
+  expect whole.layout(80).filter(event => event is :begin(handle) and handle.id == 7).size == 2
 }
