@@ -23,8 +23,10 @@ pub type Placer<A: Owned> {
   shared_depth: Int = 0,
   // The comments that are waiting, with their annotations and the lines between them.
   held: Deque<Token<A>> = Deque(),
-  // The tokens that come next.
+  // The tokens that have found their place.
   ready: Deque<Token<A>> = Deque(),
+  // What's left of the last comment that was taken from `ready`.
+  spelled: Deque<Token<A>> = Deque(),
 }
 
 pub fn Placer.new(tree: Tree<A>, outline: Outline) -> Placer<A> {
@@ -36,6 +38,7 @@ pub spec fn Placer.remaining(self) -> [Token<A>] { @walk.remaining() }
 
 pub fn Placer.next(edit self) -> Token<A>? {
   if not @has_comments { return @walk.next() }
+  if @spelled.pop_front() is some(token) { return token }
 
   while @ready.is_empty() {
     if @walk.next() is some(token) {
@@ -48,12 +51,14 @@ pub fn Placer.next(edit self) -> Token<A>? {
   }
 
   token = try @ready.pop_front()
-  if token is :comment(content) { :text(content) } else { token }
+  :comment(marker, prose) = token else return token
+  @spell(marker, prose)
+  :text(marker)
 }
 
 // This is true once `next` has returned none, and may be sooner if no token is left.
 pub fn Placer.is_finished(self) -> Bool {
-  @walk.is_finished() and @held.is_empty() and @ready.is_empty()
+  @walk.is_finished() and @held.is_empty() and @ready.is_empty() and @spelled.is_empty()
 }
 
 // False for both ends of a group that a comment lands in, since a broken group is the same as none.
@@ -75,12 +80,12 @@ fn Placer.move(edit self, take token: Token<A>) {
     :text(text) if text.is_empty() => {}
     :begin(annotation) => @open.push(annotation)
     :end(_) => @end_annotation()
-    :comment(_) => @hold(token)
+    :comment(_, _) => @hold(token)
     :line(line) if line.takes_comments and not @held.is_empty() => {
       @land()
       @ready.push_back(:line(:hard))
     }
-    :text(_) | :conditional(_, _) | :line(_) => @show(token)
+    :text(_) | :conditional(_, _) | :marker(_) | :line(_) => @show(token)
     :indent(_) | :end_indent | :group | :end_group => @ready.push_back(token)
   }
 }
@@ -138,4 +143,19 @@ fn Placer.show_annotations(edit self, depth: Int) {
   for at in @shown_depth..depth { @ready.push_back(:begin(@open[at])) }
   for at in reverse depth..@shown_depth { @ready.push_back(:end(@open[at])) }
   @shown_depth = depth
+}
+
+// Between two words is a group that starts another line if the second word would overflow.
+fn Placer.spell(edit self, take marker: Str, take prose: Str) {
+  for word in prose.words() {
+    if not @spelled.is_empty() {
+      @spelled.push_back(:group)
+      @spelled.push_back(:line(:soft))
+      @spelled.push_back(:marker(marker))
+      @spelled.push_back(:end_group)
+    }
+
+    @spelled.push_back(:text(" "))
+    @spelled.push_back(:text(word))
+  }
 }

@@ -117,9 +117,16 @@ pub fn if_broken<A: Owned>(broken: Str, flat: Str = "") -> Doc<A> {
 pub fn comment<A: Owned>(content: Str) -> Doc<A> {
   require not content.has('\n')
 
-  if content.is_empty() { return empty() }
+  if content.is_empty() { empty() } else { wrapped_comment(content, "") }
+}
+
+// A line comment that waits as `comment` does, and whose prose is wrapped as a paragraph is. Each
+// of its lines has `marker`, in the same column, and then at least one word.
+pub fn wrapped_comment<A: Owned>(marker: Str, prose: Str) -> Doc<A> {
+  require not marker.is_empty(), not marker.has('\n')
+
   Doc {
-    tree: Frozen.of(:comment(content)),
+    tree: Frozen.of(:comment(marker, prose)),
     choice: :nothing,
     outline: Outline { ends_waiting: true },
   }

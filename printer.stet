@@ -96,7 +96,11 @@ fn Cursor.print<A: Owned>(edit self, item: Measured<A>, is_flat: Bool, ruler: Ru
       @has_text = false
       return :new_line(@column)
     }
-    :comment(_) => panic("a comment wasn't placed")
+    :marker(marker) => if not is_flat {
+      @column += ruler.width_of(marker)
+      return @write(marker)
+    }
+    :comment(_, _) => panic("a comment wasn't placed")
     :indent(indent) => {
       @outer_indents.push(@indent)
       @indent = match indent {

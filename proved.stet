@@ -54,7 +54,7 @@ spec fn may_print_nothing(token: Token<Int>) -> Bool {
     :conditional(broken, flat) => broken.is_empty() or flat.is_empty()
     :line(line) => line is :soft
     :begin(_) | :end(_) => false
-    :comment(_) | :indent(_) | :end_indent | :group | :end_group => true
+    :comment(_, _) | :marker(_) | :indent(_) | :end_indent | :group | :end_group => true
   }
 }
 

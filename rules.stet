@@ -108,7 +108,7 @@ pub spec fn output_of<A: Owned>(token: Token<A>, is_flat: Bool, page: Page) -> [
     :line(_) => [:new_line(max(page.indent, 0))]
     :begin(annotation) => [:begin(annotation)]
     :end(annotation) => [:end(annotation)]
-    :comment(_) | :indent(_) | :end_indent | :group | :end_group => []
+    :comment(_, _) | :marker(_) | :indent(_) | :end_indent | :group | :end_group => []
   }
 }
 

@@ -19,7 +19,8 @@ pub type Tree<A: Owned> =
   // The text for a broken group, and the text for a flat one.
   | conditional(Text, Text)
   | line(Line)
-  | comment(Text)
+  // A marker and its prose. A kept comment is a marker with no prose.
+  | comment(Text, Text)
   | sequence(List<Frozen<Tree<A>>>)
   | indented(Indent, Frozen<Tree<A>>)
   | group(Frozen<Tree<A>>, Outline)
@@ -30,7 +31,10 @@ pub type Token<A: Owned> =
   | text(Str)
   | conditional(Str, Str)
   | line(Line)
-  | comment(Str)
+  | comment(Str, Str)
+  // A comment's marker, which is printed again if its group breaks. Unlike conditional text, it's
+  // only measured then, or a long one would be measured for every word. The placer makes these.
+  | marker(Str)
   | indent(Indent)
   | end_indent
   | group
@@ -44,7 +48,7 @@ pub spec fn tokens_of<A: Owned>(tree: Tree<A>) -> [Token<A>] {
     :text(text) => [:text(text)]
     :conditional(broken, flat) => [:conditional(broken, flat)]
     :line(line) => [:line(line)]
-    :comment(content) => [:comment(content)]
+    :comment(marker, prose) => [:comment(marker, prose)]
     :sequence(trees) => tokens_of_all(trees)
     :indented(indent, inner) => [:indent(indent)] + tokens_of(inner.value) + [:end_indent]
     :group(inner, _) => [:group] + tokens_of(inner.value) + [:end_group]
@@ -93,7 +97,7 @@ pub fn Walk.next(edit self) -> Token<A>? {
         :text(text) => return :text(text)
         :conditional(broken, flat) => return :conditional(broken, flat)
         :line(line) => return :line(line)
-        :comment(content) => return :comment(content)
+        :comment(marker, prose) => return :comment(marker, prose)
         :sequence(trees) => @steps.push(:visit_all(trees))
         :indented(indent, inner) => {
           @steps.extend([:emit(:end_indent), :visit(inner.value)])

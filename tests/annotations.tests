@@ -1,4 +1,6 @@
-import pretty { Doc, Span, annotate, comment, concat, empty, group, if_broken, line, nest, text }
+import pretty {
+  Doc, Span, annotate, comment, concat, empty, group, if_broken, line, nest, text, wrapped_comment,
+}
 
 fn tagged(doc: Doc<Text>, width: Int) -> Text {
   var out = ""
@@ -79,6 +81,11 @@ test "an annotation around just a comment has one span, whatever else prints not
   note: Doc<Text> = group(nest(2, concat([text(""), comment("# c"), comment(""), text("")])))
   doc: Doc<Text> = annotate("a", annotate("b", note))
   expect tagged(concat([doc, text("x"), doc]), 80) == "x <a><b># c</b></a>\n  <a><b># c</b></a>"
+}
+
+test "an annotation around a wrapped comment has one span for all of its lines" {
+  doc: Doc<Text> = concat([annotate("a", wrapped_comment("#", "b c")), text("x"), line()])
+  expect tagged(doc, 0) == "x <a># b\n  # c</a>\n"
 }
 
 test "an annotation around a comment and its break has one span" {

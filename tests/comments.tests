@@ -1,5 +1,6 @@
 import pretty {
   Doc, comma_list, comment, concat, fill, group, hard_line, if_broken, line, nest, soft_line, text,
+  wrapped_comment,
 }
 import sim
 import tasks
@@ -81,4 +82,40 @@ test "a comment with a newline is refused" {
   sim.allow_panics(1)
   content = each("\n", "// a\nb")
   expect tasks.isolated(() => shown([comment(content)])) fails tasks.StopReport { .. }
+}
+
+test "a wrapped comment has as many words on each line as fit, and at least one" {
+  parts: List<Doc> = [
+    text("x;"),
+    wrapped_comment("//", "one two three four"),
+    hard_line(),
+    text("y;"),
+  ]
+  expect shown(parts, each(24, Int.max_value())) == "x; // one two three four\ny;"
+  expect shown(parts, 23) == "x; // one two three\n   // four\ny;"
+  expect shown(parts, 13) == "x; // one two\n   // three\n   // four\ny;"
+  expect shown(parts, each(0, Int.min_value()))
+    == "x; // one\n   // two\n   // three\n   // four\ny;"
+}
+
+test "a wrapped comment may have lines of its own, or no words" {
+  things: List<Doc> = [
+    wrapped_comment("#", "aa bb cc"),
+    wrapped_comment("#", each("", " \n")),
+    group(concat([text("x"), comment(""), line(), text("y")])),
+  ]
+  body: Doc = nest(2, concat(things.map(thing => concat([hard_line(), thing]))))
+  expect shown([text("\{"), body, hard_line(), text("}")], 9)
+    == "\{\n  # aa bb\n  # cc\n  #\n  x y\n}"
+}
+
+test "prose is split as a paragraph is, and a kept comment isn't" {
+  expect shown([wrapped_comment("#", " a\r\n\tb  c\u{a0}d ")]) == "# a b c\u{a0}d"
+  expect shown([comment(" # a \tb ")], 0) == " # a \tb "
+}
+
+test "a marker that's empty or has a newline is refused" {
+  sim.allow_panics(1)
+  (marker, prose) = (each("", "#\n"), each("", "a"))
+  expect tasks.isolated(() => shown([wrapped_comment(marker, prose)])) fails tasks.StopReport { .. }
 }

@@ -1,4 +1,4 @@
-import pretty { Doc, comma_list, concat, group, line, text }
+import pretty { Doc, comma_list, comment, concat, group, line, text, wrapped_comment }
 
 // The first events of a layout, as text.
 fn beginning(doc: Doc, width: Int, event_count: Int, take measure: fn(Str) -> Int) -> Text {
@@ -34,4 +34,25 @@ test "a document too large ever to print still gives its first lines" {
   var doc: Doc = text("x")
   for _ in 0..100 { doc = comma_list("[", [doc, doc], "]") }
   expect beginning(doc, 80, 5, size_unless_too_far) == "[\n[\n["
+}
+
+test "a group is decided without measuring the comment after it" {
+  doc: Doc = group(concat([text("a"), line(), comment("too far"), text("b")]))
+  expect beginning(doc, 80, 3, size_unless_too_far) == "a b"
+}
+
+fn size_unless(content: Str, forbidden: Text) -> Int {
+  if content == forbidden { panic("measured a text too soon") }
+  content.size
+}
+
+test "a wrapped comment is measured a word at a time" {
+  doc: Doc = wrapped_comment("#", "a b c")
+  expect beginning(doc, 3, 7, size_unless(_, "c")) == "# a\n# b"
+}
+
+test "a comment breaks a group that's too large ever to read" {
+  var doc: Doc = concat([text("x"), comment("# c")])
+  for _ in 0..100 { doc = comma_list("[", [doc, doc], "]") }
+  expect beginning(doc, Int.max_value(), 5, size_unless_too_far) == "[\n[\n["
 }

@@ -1,4 +1,4 @@
-import pretty { Doc, align, concat, group, hard_line, line, nest, text }
+import pretty { Doc, align, comment, concat, group, hard_line, line, nest, text, wrapped_comment }
 import random
 import sim
 import tasks
@@ -41,6 +41,13 @@ test "alignment is exact in events, and rounded down to spaces in text" {
   doc = concat([text("mi"), align(pair("a", "b"))])
   expect doc.layout(0, pixels).any(event => event is :new_line(13))
   expect doc.render(0, pixels) == "mia\n   b"
+}
+
+test "comments are wrapped and lined up by the user's measure" {
+  doc: Doc = concat([text("mi"), wrapped_comment("#", "ii i"), comment("#")])
+  expect doc.render(44, pixels) == "mi # ii i\n    #"
+  expect doc.render(43, pixels) == "mi # ii\n    # i\n    #"
+  expect doc.layout(43, pixels).filter(event => event is :new_line(17)).size == 2
 }
 
 test "nesting is in spaces, however wide they measure" {
