@@ -7,7 +7,7 @@
 import pretty { Doc }
 import random
 import unicode
-import ./shapes { Shape, Width, busy_shape }
+import ./shapes { Shape, Width, busy_shape, doc_of, is_comment, with_comments }
 
 // A text has its widths when broken and when flat, and a line has its width when flat.
 type Token =
@@ -15,6 +15,7 @@ type Token =
   | line(Int)
   | hard_line
   | newline_in_text
+  | comment
   | nest(Int)
   | align
   | end_indent
@@ -40,16 +41,20 @@ fn numbered(shape: Shape, edit tokens: List<Token>) -> Doc<Int> {
       pretty.if_broken("{at}:{broken.text}", "{at}:{flat.text}")
     }
     :line => {
-      tokens.push(:line(1))
+      tokens.push(if is_waiting(tokens) { :hard_line } else { :line(1) })
       pretty.line()
     }
     :soft_line => {
-      tokens.push(:line(0))
+      tokens.push(if is_waiting(tokens) { :hard_line } else { :line(0) })
       pretty.soft_line()
     }
     :hard_line => {
       tokens.push(:hard_line)
       pretty.hard_line()
+    }
+    :comment(_) | :wrapped_comment(_) => {
+      if is_comment(shape) { tokens.push(:comment) }
+      doc_of(shape)
     }
     :concat(parts) => pretty.concat(parts.map(part => numbered(part, edit tokens)))
     :nest(spaces, inner) =>
@@ -58,6 +63,10 @@ fn numbered(shape: Shape, edit tokens: List<Token>) -> Doc<Int> {
     :group(inner) => pretty.group(between(:group, inner, :end_group, edit tokens))
     :annotate(label, inner) => pretty.annotate(label, numbered(inner, edit tokens))
   }
+}
+
+fn is_waiting(tokens: [Token]) -> Bool {
+  tokens.last_where(token => token is :comment | :line(_) | :hard_line) is some(:comment)
 }
 
 fn between(first: Token, inner: Shape, last: Token, edit tokens: List<Token>) -> Doc<Int> {
@@ -113,7 +122,7 @@ fn ways_past(token: Token, way: Way) -> List<Way> {
     :hard_line | :newline_in_text => []
     :group => if is_flat { [deeper] } else { [deeper, way] }
     :end_group => [Way { ..way, flat_depth: max(way.flat_depth - 1, 0) }]
-    :nest(_) | :align | :end_indent => [way]
+    :comment | :nest(_) | :align | :end_indent => [way]
   }
 }
 
@@ -130,6 +139,7 @@ fn horizons(tokens: [Token], width: Int) -> List<(Int, Int)> {
       :line(flat) if flat_depth > 0 => column += flat
       :line(_) | :hard_line => column = max(indent, 0)
       :newline_in_text => column = 0
+      :comment => {}
       :nest(spaces) => indents.push(indent + spaces)
       :align => indents.push(column)
       :end_indent => _ = indents.pop()
@@ -162,4 +172,9 @@ test "a generated document is read no further than its horizons" (shape: Shape, 
 test "a busy document is read no further than its horizons" (seed: u32, width: Width) {
   var rng = random.new(seed)
   expect reads_no_further_than_it_must(busy_shape(edit rng), width)
+}
+
+test "comments don't make it read past its horizons" (seed: u32, width: Width) {
+  var rng = random.new(seed)
+  expect reads_no_further_than_it_must(with_comments(busy_shape(edit rng), edit rng), width)
 }

@@ -2,7 +2,7 @@
 
 import pretty { Doc, bracket, comma_list, concat, empty, fill, hang, join, spread }
 import random
-import ./shapes { Shape, Width, busy_shape, doc_of, rewritten }
+import ./shapes { Shape, Width, busy_shape, doc_of, rewritten, with_comments }
 
 // Every event, with the annotations in brackets.
 fn marked(doc: Doc<Int>, width: Int) -> Text {
@@ -24,6 +24,7 @@ fn fixed_content(shape: Shape) -> Text {
   match shape {
     :word(word) => word.text
     :if_broken(_, _) | :line | :soft_line | :hard_line => ""
+    :comment(_) | :wrapped_comment(_) => panic("comments move, so coverage.tests checks those")
     :concat(parts) => parts.map(part => fixed_content(part)).join("")
     :nest(_, inner) | :align(inner) | :group(inner) => fixed_content(inner)
     :annotate(label, inner) => "[{label}:{fixed_content(inner)}:{label}]"
@@ -52,7 +53,8 @@ test "at every width, the same text comes out inside the same annotations" (
 
 test "annotations don't affect the layout" (seed: u32, width: Width) {
   var rng = random.new(seed)
-  shape = busy_shape(edit rng)
+  code = busy_shape(edit rng)
+  shape = if each(false, true) { with_comments(code, edit rng) } else { code }
   bare = without_annotations(shape)
   covered = rewritten(shape, part => :annotate(0, part))
   expect doc_of(bare).render(width) == doc_of(shape).render(width)

@@ -3,7 +3,7 @@ import random
 import sim
 import tasks
 import unicode
-import ./shapes { Width, busy_shape, doc_of }
+import ./shapes { Width, busy_shape, doc_of, with_comments }
 
 fn bytes(content: Str) -> Int { content.size }
 fn scaled(content: Str, factor: Int) -> Int { unicode.display_width(content) * factor }
@@ -57,7 +57,8 @@ test "nesting is in spaces, however wide they measure" {
 
 test "scaling the measure and the width together changes nothing" (seed: u32, width: Width) {
   var rng = random.new(seed)
-  doc = doc_of(busy_shape(edit rng))
+  code = busy_shape(edit rng)
+  doc = doc_of(if each(false, true) { with_comments(code, edit rng) } else { code })
   expect doc.render(width * 7, scaled(_, 7)) == doc.render(width)
   expect doc.render_annotated(width * 7, scaled(_, 7)) == doc.render_annotated(width)
 }

@@ -23,11 +23,17 @@ pub type Shape =
   | line
   | soft_line
   | hard_line
+  | comment(OneLine)
+  | wrapped_comment(List<Word>)
   | concat(List<Shape>)
   | nest(Spaces, Shape)
   | align(Shape)
   | group(Shape)
   | annotate(Int, Shape)
+
+pub const marker = "//"
+
+pub fn prose_of(words: [Word]) -> Text { words.map(word => word.text).join(" ") }
 
 pub fn doc_of(shape: Shape) -> Doc<Int> {
   match shape {
@@ -36,6 +42,8 @@ pub fn doc_of(shape: Shape) -> Doc<Int> {
     :line => pretty.line()
     :soft_line => pretty.soft_line()
     :hard_line => pretty.hard_line()
+    :comment(word) => pretty.comment(word.text)
+    :wrapped_comment(words) => pretty.wrapped_comment(marker, prose_of(words))
     :concat(parts) => pretty.concat(parts.map(part => doc_of(part)))
     :nest(spaces, inner) => pretty.nest(spaces, doc_of(inner))
     :align(inner) => pretty.align(doc_of(inner))
@@ -56,6 +64,39 @@ pub fn rewritten(shape: Shape, change: fn(Shape) -> Shape) -> Shape {
   }
 
   change(rebuilt)
+}
+
+pub fn is_comment(shape: Shape) -> Bool {
+  shape is :comment(_) | :wrapped_comment(_) and shape is not :comment(:blank)
+}
+
+pub fn is_break(shape: Shape) -> Bool { shape is :line | :soft_line | :hard_line }
+
+// Puts a comment before or after some of the parts.
+pub fn with_comments(shape: Shape, edit rng: random.Rng) -> Shape {
+  rewritten(shape, part => {
+    words = List.filled_by(rng.below(5), _ => Word.all[rng.below(6)])
+    comment: Shape = if rng.below(2) == 0 {
+      :comment(Word.all[rng.below(5)])
+    } else {
+      :wrapped_comment(words)
+    }
+
+    match rng.below(12) {
+      0 => :concat([comment, part])
+      1 => :concat([part, comment])
+      else => part
+    }
+  })
+}
+
+// Annotates every part, each with a label of its own.
+pub fn fully_annotated(shape: Shape) -> Shape {
+  var label = 0
+  rewritten(shape, part => {
+    label += 1
+    :annotate(label, if part is :annotate(_, inner) { inner } else { part })
+  })
 }
 
 // Stet's own generated shapes are mostly tiny. These have several groups to a line, and few forced
