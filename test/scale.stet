@@ -2,8 +2,8 @@
 // or take quadratic time.
 
 import pretty {
-  Doc, align, annotate, comma_list, concat, empty, fill, group, if_broken, line, nest, soft_line,
-  text,
+  Doc, align, annotate, comma_list, comment, concat, empty, fill, group, if_broken, line, nest,
+  soft_line, text, wrapped_comment,
 }
 import tasks
 
@@ -109,4 +109,44 @@ fn main() {
 
   spans = wrapped(x, doc => annotate(1, align(doc))).render_annotated(80).spans_at(0)
   if spans.size != count { fail WrongSpans { count: spans.size } }
+
+  check_comments()
+}
+
+fn check_comments() {
+  x: Doc<Int> = text("x")
+  note: Doc<Int> = comment("#")
+  check(
+    "comments before one break",
+    concat(List.filled(count, note) + [x, line()]),
+    80,
+    4 * count,
+    count + 1,
+  )
+  items = List.filled(count, concat([x, note]))
+  check("a comment on each item", comma_list("[", items, "]"), 80, 7 * count + 2, count + 2)
+  to_left = wrapped(concat([x, line(), x]), doc => group(concat([doc, if_broken(",")])))
+  check("a comment that breaks every group", concat([note, to_left]), Int.max_value(), count + 5, 2)
+
+  prose = "x ".repeat(count)
+  check("a long wrapped comment", wrapped_comment("#", prose), 81, 82 * count / 40 - 1, count / 40)
+  check("a long marker", wrapped_comment("#".repeat(count), prose), Int.max_value(), 3 * count, 1)
+
+  // These would be quadratic if each comment began all of its annotations again.
+  nested = wrapped(empty(), doc => annotate(1, concat([x, note, doc])))
+  check(
+    "a comment in each nested annotation",
+    concat([nested, text("\n")]),
+    80,
+    3 * count,
+    count + 1,
+  )
+  lines = concat(List.filled(count, concat([annotate(2, concat([x, note])), line()])))
+  check(
+    "comments deep in annotations",
+    wrapped(lines, doc => annotate(1, doc)),
+    80,
+    4 * count,
+    count + 1,
+  )
 }
