@@ -12,11 +12,12 @@
 part proofs/lookahead
 
 import ./bounds { Bounds }
-import ./outline { Outline }
 import ./placer { Placer }
+import ./placing { placed }
+import ./pretty { Doc }
 import ./ruler { Ruler }
 import ./rules { columns_needed, token_width }
-import ./tree { Token, Tree, tokens_of }
+import ./tree { Token }
 
 // A token, and its width in a flat group and in a broken one.
 pub data Measured<A: Owned> { token: Token<A>, flat: Int, broken: Int }
@@ -85,16 +86,11 @@ pub type Lookahead<A: Owned> {
 // A position, and the column that the line would have reached there.
 type Place { at: Int, column: Int }
 
-pub fn Lookahead.new(
-  tree: Tree<A>,
-  outline: Outline,
-  width: Int,
-  take ruler: Ruler,
-) -> Lookahead<A> {
-  claim identical(result.remaining(), tokens_of(tree))
+pub fn Lookahead.new(doc: Doc<A>, width: Int, take ruler: Ruler) -> Lookahead<A> {
+  claim identical(result.remaining(), placed(doc.tokens()))
   claim result.width == width and identical(result.ruler, old ruler)
 
-  Lookahead { source: Placer.new(tree, outline), width, ruler, all: proof_only(tokens_of(tree)) }
+  Lookahead { source: Placer.new(doc), width, ruler, all: proof_only(placed(doc.tokens())) }
 }
 
 // The tokens that `peek` has yet to return.

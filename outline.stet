@@ -14,13 +14,18 @@ pub fn Outline.followed_by(self, next: Outline) -> Outline {
   Outline {
     has_break: @has_break or next.has_break,
     has_awaited_break: @has_awaited_break or next.must_break(@ends_waiting),
-    ends_waiting: next.ends_waiting or (@ends_waiting and not next.has_break),
+    ends_waiting: next.waits_after(@ends_waiting),
   }
 }
 
 // Whether a comment lands in the document, given whether one is waiting where it begins.
 pub fn Outline.must_break(self, is_waiting: Bool) -> Bool {
   @has_awaited_break or (is_waiting and @has_break)
+}
+
+// Whether a comment is waiting where it ends.
+pub fn Outline.waits_after(self, is_waiting: Bool) -> Bool {
+  @ends_waiting or (is_waiting and not @has_break)
 }
 
 pub fn Outline.has_comment(self) -> Bool { @has_awaited_break or @ends_waiting }

@@ -5,8 +5,12 @@
 // has something there to cover. It's only split by the waits in which it begins and ends, so the
 // tokens that are added stay in proportion to the document.
 
-import ./outline { Outline }
-import ./tree { Token, Tree, Walk }
+import ./placing {
+  Wait, crossing, kept, landing, moved, placed, released, spelled, spelled_words, wait_after,
+  wait_after_end,
+}
+import ./pretty { Doc }
+import ./tree { Token, Walk, outline_is_true }
 
 pub type Placer<A: Owned> {
   walk: Walk<A>,
@@ -28,19 +32,75 @@ pub type Placer<A: Owned> {
   // What's left of the last comment that was taken from `ready`.
   spelled: Deque<Token<A>> = Deque(),
 }
+  claim 0 <= @shown_depth <= @open.size
+  claim @held.is_empty() or 0 <= @shared_depth <= @held_depth <= @open.size
 
-pub fn Placer.new(tree: Tree<A>, outline: Outline) -> Placer<A> {
-  Placer { walk: Walk.new(tree), has_comments: outline.has_comment() }
+pub fn Placer.new(doc: Doc<A>) -> Placer<A> {
+  claim identical(result.remaining(), placed(doc.tokens()))
+
+  proof outline_is_true(doc.tree.value, [], 1, false)
+  Placer { walk: Walk.new(doc.tree.value), has_comments: doc.outline.has_comment() }
 }
 
-// rules.stet doesn't place comments yet, so this is only right for a document that has none.
-pub spec fn Placer.remaining(self) -> [Token<A>] { @walk.remaining() }
+pub spec fn Placer.remaining(self) -> [Token<A>] {
+  if not @has_comments { return @walk.remaining() }
+  @spelled.items() + spelled(@unspelled())
+}
+
+spec fn Placer.unspelled(self) -> [Token<A>] {
+  @ready.items() + moved(kept(@walk.remaining(), not @held.is_empty(), @kept_groups), @wait())
+}
+
+spec fn Placer.wait(self) -> Wait<A> {
+  Wait {
+    held: @held.items(),
+    open: @open,
+    shown_depth: @shown_depth,
+    held_depth: @held_depth,
+    shared_depth: @shared_depth,
+  }
+}
+
+// Whether all that has changed since `before` is that these tokens are ready, and this is the wait.
+spec fn Placer.has_released(self, before: Placer<A>, tokens: [Token<A>], wait: Wait<A>) -> Bool {
+  identical(@ready.items(), before.ready.items() + tokens)
+    and identical(@wait(), wait)
+    and identical(@walk, before.walk)
+    and identical(@spelled, before.spelled)
+    and @has_comments == before.has_comments
+    and @kept_groups == before.kept_groups
+}
 
 pub fn Placer.next(edit self) -> Token<A>? {
+  claim identical(
+    (old self).remaining(),
+    if result is some(token) { [token] + @remaining() } else { [] },
+  )
+  claim if result is none { @remaining().is_empty() }
+
   if not @has_comments { return @walk.next() }
   if @spelled.pop_front() is some(token) { return token }
 
+  token = try @next_moved()
+  :comment(marker, prose) = token else return token
+  @spell(marker, prose)
+  :text(marker)
+}
+
+// Returns the next token, with a comment still in one piece.
+fn Placer.next_moved(edit self) -> Token<A>? {
+  claim identical(
+    (old self).unspelled(),
+    if result is some(token) { [token] + @unspelled() } else { [] },
+  )
+  claim if result is none { @unspelled().is_empty() }
+  claim identical(@spelled, old @spelled) and @has_comments == old @has_comments
+
   while @ready.is_empty() {
+    decreases (@walk.remaining().size, @held.size)
+    invariant identical(@unspelled(), (old self).unspelled())
+    invariant identical(@spelled, old @spelled) and @has_comments == old @has_comments
+
     if @walk.next() is some(token) {
       if @keeps(token) { @move(token) }
     } else if @held.is_empty() {
@@ -50,14 +110,13 @@ pub fn Placer.next(edit self) -> Token<A>? {
     }
   }
 
-  token = try @ready.pop_front()
-  :comment(marker, prose) = token else return token
-  @spell(marker, prose)
-  :text(marker)
+  @ready.pop_front()
 }
 
 // This is true once `next` has returned none, and may be sooner if no token is left.
 pub fn Placer.is_finished(self) -> Bool {
+  claim if result { @remaining().is_empty() }
+
   @walk.is_finished() and @held.is_empty() and @ready.is_empty() and @spelled.is_empty()
 }
 
@@ -75,11 +134,14 @@ fn Placer.keeps(edit self, token: Token<A>) -> Bool {
 }
 
 fn Placer.move(edit self, take token: Token<A>) {
+  spec wait = (old self).wait()
+  claim @has_released(old self, released(old token, wait), wait_after(old token, wait))
+
   match token {
     // This mustn't give an annotation around just a comment a second span.
     :text(text) if text.is_empty() => {}
     :begin(annotation) => @open.push(annotation)
-    :end(_) => @end_annotation()
+    :end(annotation) => @end_annotation(annotation)
     :comment(_, _) => @hold(token)
     :line(line) if line.takes_comments and not @held.is_empty() => {
       @land()
@@ -97,20 +159,34 @@ fn Placer.show(edit self, take token: Token<A>) {
 }
 
 fn Placer.hold(edit self, take comment: Token<A>) {
+  require comment is :comment(_, _)
+  claim @has_released(old self, [], wait_after(old comment, (old self).wait()))
+
   if @held.is_empty() {
     @shared_depth = @open.size
   } else {
     @held.push_back(:line(:hard))
-    for at in @held_depth..@open.size { @held.push_back(:begin(@open[at])) }
+    for at in @held_depth..@open.size {
+      invariant identical(
+        @held.items() + crossing(@open, at, @open.size),
+        (old @held).items() + [:line(:hard)] + crossing(@open, @held_depth, @open.size),
+      )
+
+      @held.push_back(:begin(@open[at]))
+    }
   }
 
   @held_depth = @open.size
   @held.push_back(comment)
 }
 
-fn Placer.end_annotation(edit self) {
+fn Placer.end_annotation(edit self, annotation: A) {
+  from annotation
+  require not @open.is_empty()
+  spec wait = (old self).wait()
+  claim @has_released(old self, released(:end(annotation), wait), wait_after_end(annotation, wait))
+
   depth = @open.size
-  annotation = @open[depth - 1]
   has_comment = not @held.is_empty() and @held_depth == depth
   if @shown_depth == depth or not has_comment {
     @show(:end(annotation))
@@ -130,24 +206,63 @@ fn Placer.end_annotation(edit self) {
 }
 
 fn Placer.land(edit self) {
+  require not @held.is_empty()
+  spec wait = (old self).wait()
+  claim @has_released(old self, landing(wait), Wait { ..wait, held: [], shown_depth: @open.size })
+
   @show_annotations(@shared_depth)
   @ready.push_back(:line(:end_of_code))
   @ready.push_back(:indent(:to_column))
-  while @held.pop_front() is some(token) { @ready.push_back(token) }
+  spec landed = @ready.items() + @held.items()
+  while @held.pop_front() is some(token) {
+    decreases @held.size
+    invariant identical(@ready.items() + @held.items(), landed)
+
+    @ready.push_back(token)
+  }
+
   @shown_depth = @held_depth
   @show(:end_indent)
 }
 
 // Begins or ends annotations, until the code is inside just the first `depth` of them.
 fn Placer.show_annotations(edit self, depth: Int) {
-  for at in @shown_depth..depth { @ready.push_back(:begin(@open[at])) }
-  for at in reverse depth..@shown_depth { @ready.push_back(:end(@open[at])) }
-  @shown_depth = depth
+  require 0 <= depth <= @open.size
+  spec wait = (old self).wait()
+  spec tokens = crossing(wait.open, wait.shown_depth, depth)
+  claim @has_released(old self, tokens, Wait { ..wait, shown_depth: depth })
+
+  while @shown_depth != depth {
+    decreases max(depth - @shown_depth, @shown_depth - depth)
+    invariant 0 <= @shown_depth <= @open.size
+    invariant identical(
+      @ready.items() + crossing(@open, @shown_depth, depth),
+      (old @ready).items() + tokens,
+    )
+
+    if @shown_depth < depth {
+      @ready.push_back(:begin(@open[@shown_depth]))
+      @shown_depth += 1
+    } else {
+      @shown_depth -= 1
+      @ready.push_back(:end(@open[@shown_depth]))
+    }
+  }
 }
 
 // Between two words is a group that starts another line if the second word would overflow.
 fn Placer.spell(edit self, take marker: Str, take prose: Str) {
+  require @spelled.is_empty()
+  spec tokens = spelled_words<A>(old marker, (old prose).word_list(), true)
+  claim identical(@spelled.items(), tokens)
+  claim identical(@unspelled(), (old self).unspelled()) and @has_comments == old @has_comments
+
   for word in prose.words() {
+    invariant identical(
+      @spelled.items() + spelled_words<A>(marker, _rest.remaining(), @spelled.is_empty()),
+      tokens,
+    )
+
     if not @spelled.is_empty() {
       @spelled.push_back(:group)
       @spelled.push_back(:line(:soft))

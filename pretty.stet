@@ -9,15 +9,16 @@ import ./outline { Outline }
 import ./printer
 import ./ruler { Ruler }
 import ./rules
-import ./tree { Line, Token, Tree, tokens_of, tokens_of_all }
+import ./tree { Line, Token, Tree, outline_of, outline_of_all, tokens_of, tokens_of_all }
 
 // A document, whose annotations have the type A. It never changes, and a copy shares its memory.
 pub type Doc<A: Owned = ()> {
   internal readonly tree: Frozen<Tree<A>>,
   internal readonly choice: Choice,
-  outline: Outline = Outline {},
+  internal readonly outline: Outline = Outline {},
 }
   claim (@choice is :must_break) == has_forced_line(tokens_of(@tree.value))
+  claim @outline == outline_of(@tree.value)
 
 // What a group around a document would have to decide.
 internal type Choice =
@@ -35,7 +36,7 @@ internal spec fn joined_tokens<A: Owned>(parts: [Doc<A>]) -> [Token<A>] {
 }
 
 spec fn has_forced_line<A: Owned>(tokens: [Token<A>]) -> Bool {
-  any token in tokens { token is :line(:hard | :verbatim) }
+  any token in tokens { token is :line(:hard | :verbatim | :end_of_code) }
 }
 
 fn Doc.of_text(content: Str) -> Doc<A> { Doc { tree: Frozen.of(:text(content)), choice: :nothing } }
@@ -116,6 +117,8 @@ pub fn if_broken<A: Owned>(broken: Str, flat: Str = "") -> Doc<A> {
 // line. It never counts toward whether a group fits.
 pub fn comment<A: Owned>(content: Str) -> Doc<A> {
   require not content.has('\n')
+  claim identical(result.tokens(), if content.is_empty() { [] } else { [:comment(content, "")] })
+  claim result.choice is :nothing
 
   if content.is_empty() { empty() } else { wrapped_comment(content, "") }
 }
@@ -124,6 +127,7 @@ pub fn comment<A: Owned>(content: Str) -> Doc<A> {
 // of its lines has `marker`, in the same column, and then at least one word.
 pub fn wrapped_comment<A: Owned>(marker: Str, prose: Str) -> Doc<A> {
   require not marker.is_empty(), not marker.has('\n')
+  claim identical(result.tokens(), [:comment(marker, prose)]) and result.choice is :nothing
 
   Doc {
     tree: Frozen.of(:comment(marker, prose)),
@@ -141,7 +145,7 @@ pub fn concat<A: Owned>(parts: [Doc<A>]) -> Doc<A> {
   Doc {
     tree: Frozen.of(:sequence(parts.map(part => part.tree))),
     choice: choice_of_all(parts),
-    outline: outline_of_all(parts),
+    outline: joined_outline(parts),
   }
 }
 
@@ -161,9 +165,16 @@ fn choice_of_all<A: Owned>(parts: [Doc<A>]) -> Choice {
   if parts.any(part => part.choice is :flat_or_broken) { :flat_or_broken } else { :nothing }
 }
 
-fn outline_of_all<A: Owned>(parts: [Doc<A>]) -> Outline {
+fn joined_outline<A: Owned>(parts: [Doc<A>]) -> Outline {
+  claim result == outline_of_all(parts.map(part => part.tree))
+
   var outline = Outline {}
-  for part in parts { outline = outline.followed_by(part.outline) }
+  for at, part in reverse parts {
+    invariant outline == outline_of_all(parts[at..].map(later => later.tree))
+
+    outline = part.outline.followed_by(outline)
+  }
+
   outline
 }
 
@@ -200,7 +211,7 @@ pub fn group<A: Owned>(doc: Doc<A>) -> Doc<A> {
   // A group that has to break is the same as none. So is one with nothing of its own to decide,
   // since if it fits on one line, then so does each group inside it. proved.stet has the law.
   if doc.choice is :flat_or_broken {
-    Doc { tree: Frozen.of(:group(doc.tree, doc.outline)), choice: :nothing, outline: doc.outline }
+    Doc { tree: Frozen.of(:group(doc)), choice: :nothing, outline: doc.outline }
   } else {
     doc
   }

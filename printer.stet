@@ -1,10 +1,10 @@
 // Turns a document's tokens into the events of one layout.
 
 import ./lookahead { Lookahead, Measured }
-import ./outline { Outline }
+import ./placing { placed }
+import ./pretty { Doc }
 import ./ruler { Ruler }
 import ./rules { Output, Page, output_of, page_after, printed }
-import ./tree { Tree, tokens_of }
 
 pub type Event<A: Owned> =
   // Text to print, which is never empty and has no newline.
@@ -37,10 +37,13 @@ type Cursor {
   flat_depth: Int = 0,
 }
 
-pub fn Printer.new(tree: Tree<A>, outline: Outline, width: Int, take ruler: Ruler) -> Printer<A> {
-  claim identical(result.remaining(), printed(tokens_of(tree), Page {}, width, old ruler.measure))
+pub fn Printer.new(doc: Doc<A>, width: Int, take ruler: Ruler) -> Printer<A> {
+  claim identical(
+    result.remaining(),
+    printed(placed(doc.tokens()), Page {}, width, old ruler.measure),
+  )
 
-  Printer { tokens: Lookahead.new(tree, outline, width, ruler) }
+  Printer { tokens: Lookahead.new(doc, width, ruler) }
 }
 
 pub spec fn Printer.remaining(self) -> [Output<A>] {
@@ -48,7 +51,13 @@ pub spec fn Printer.remaining(self) -> [Output<A>] {
 }
 
 spec fn Cursor.page(self) -> Page {
-  Page { column: @column, indent: @indent, outer_indents: @outer_indents, flat_depth: @flat_depth }
+  Page {
+    column: @column,
+    has_text: @has_text,
+    indent: @indent,
+    outer_indents: @outer_indents,
+    flat_depth: @flat_depth,
+  }
 }
 
 pub fn Printer.next(edit self) -> Event<A>? {

@@ -1,6 +1,7 @@
 // The rules of layout, stated plainly over a list of tokens. None of this runs. The printer and its
 // lookahead are proved to agree with it.
 
+import ./placing { placed }
 import ./tree { Token }
 
 // An event, with no limit on its indentation.
@@ -9,6 +10,7 @@ pub spec type Output<A: Owned> = text(Str) | new_line(Int) | begin(read A) | end
 // The state of the page between two tokens.
 pub spec data Page {
   column: Int = 0,
+  has_text: Bool = false,
   indent: Int = 0,
   outer_indents: List<Int> = [],
   flat_depth: Int = 0,
@@ -27,7 +29,8 @@ pub spec fn text_width(text: Str, measure: fn(Str) -> Int) -> Int {
   if text.is_empty() { 0 } else { max(measure(text), 0) }
 }
 
-// The width of what a token prints in a flat group, or in a broken one.
+// The width of what a token prints in a flat group, or in a broken one. A comment's space and
+// its repeated markers don't count.
 pub spec fn token_width<A: Owned>(token: Token<A>, is_flat: Bool, measure: fn(Str) -> Int) -> Int {
   claim result >= 0
 
@@ -71,7 +74,7 @@ pub spec fn layout_of<A: Owned>(
   width: Int,
   measure: fn(Str) -> Int,
 ) -> [Output<A>] {
-  with_bare_blank_lines(printed(tokens, Page {}, width, measure))
+  with_bare_blank_lines(printed(placed(tokens), Page {}, width, measure))
 }
 
 // A group is flat if it's inside a flat one, or if the line can then end within the width.
@@ -102,13 +105,15 @@ pub spec fn output_of<A: Owned>(token: Token<A>, is_flat: Bool, page: Page) -> [
   match token {
     :text(text) => text_output(text)
     :conditional(broken, flat) => text_output(if is_flat { flat } else { broken })
+    :marker(marker) => if is_flat { [] } else { text_output(marker) }
     :line(:space) if is_flat => [:text(" ")]
     :line(:soft) if is_flat => []
+    :line(:end_of_code) => if page.has_text { [:text(" ")] } else { [] }
     :line(:verbatim) => [:new_line(0)]
     :line(_) => [:new_line(max(page.indent, 0))]
     :begin(annotation) => [:begin(annotation)]
     :end(annotation) => [:end(annotation)]
-    :comment(_, _) | :marker(_) | :indent(_) | :end_indent | :group | :end_group => []
+    :comment(_, _) | :indent(_) | :end_indent | :group | :end_group => []
   }
 }
 
@@ -141,10 +146,14 @@ pub spec fn page_after<A: Owned>(
       indent: outer[outer.size - 1],
       outer_indents: outer[..outer.size - 1],
     }
-    else => if output_of(token, is_flat, page).first() is some(:new_line(indent)) {
-      Page { ..page, column: indent }
-    } else {
-      Page { ..page, column: page.column + token_width(token, is_flat, measure) }
+    else => match output_of(token, is_flat, page).first() {
+      some(:new_line(indent)) => Page { ..page, column: indent, has_text: false }
+      some(:text(text)) => Page {
+        ..page,
+        column: page.column + text_width(text, measure),
+        has_text: true,
+      }
+      else => page
     }
   }
 }

@@ -1,6 +1,9 @@
 // How a document is stored, and the walk that turns it into a stream of tokens.
 
+part proofs/tree
+
 import ./outline { Outline }
+import ./pretty { Doc }
 
 // A place where a line may end. `flat` is what it prints if it doesn't. The placer puts
 // `end_of_code` before a line's comment, and the groups before it take the line to end there.
@@ -23,7 +26,8 @@ pub type Tree<A: Owned> =
   | comment(Text, Text)
   | sequence(List<Frozen<Tree<A>>>)
   | indented(Indent, Frozen<Tree<A>>)
-  | group(Frozen<Tree<A>>, Outline)
+  // This holds a whole document, whose claim vouches for its outline.
+  | group(Doc<A>)
   | annotated(A, Frozen<Tree<A>>)
 
 // Sequences leave no token of their own, so nothing after the walk can tell how they were grouped.
@@ -51,7 +55,7 @@ pub spec fn tokens_of<A: Owned>(tree: Tree<A>) -> [Token<A>] {
     :comment(marker, prose) => [:comment(marker, prose)]
     :sequence(trees) => tokens_of_all(trees)
     :indented(indent, inner) => [:indent(indent)] + tokens_of(inner.value) + [:end_indent]
-    :group(inner, _) => [:group] + tokens_of(inner.value) + [:end_group]
+    :group(doc) => [:group] + tokens_of(doc.tree.value) + [:end_group]
     :annotated(annotation, inner) =>
       [:begin(annotation)] + tokens_of(inner.value) + [:end(annotation)]
   }
@@ -61,12 +65,49 @@ pub spec fn tokens_of_all<A: Owned>(trees: [Frozen<Tree<A>>]) -> [Token<A>] {
   if trees.is_empty() { [] } else { tokens_of(trees[0].value) + tokens_of_all(trees[1..]) }
 }
 
+pub spec fn has_comment<A: Owned>(tokens: [Token<A>]) -> Bool {
+  any token in tokens { token is :comment(_, _) }
+}
+
+pub spec fn is_break<A: Owned>(token: Token<A>) -> Bool { token is :line(:space | :soft | :hard) }
+
+// Whether a comment is waiting after a token, given whether one was before it.
+pub spec fn waits_after<A: Owned>(token: Token<A>, is_waiting: Bool) -> Bool {
+  token is :comment(_, _) or (is_waiting and not is_break(token))
+}
+
+// Whether a comment finds its break before the end of the `depth` innermost groups.
+pub spec fn lands_within<A: Owned>(tokens: [Token<A>], depth: Int, is_waiting: Bool) -> Bool {
+  token = tokens.first() else return false
+  inner = depth + Int(token is :group) - Int(token is :end_group)
+  depth > 0
+    and ((is_waiting and is_break(token))
+      or lands_within(tokens[1..], inner, waits_after(token, is_waiting)))
+}
+
+pub spec fn outline_of<A: Owned>(tree: Tree<A>) -> Outline {
+  match tree {
+    :text(_) | :conditional(_, _) => Outline {}
+    :line(line) => Outline { has_break: line.takes_comments }
+    :comment(_, _) => Outline { ends_waiting: true }
+    :sequence(trees) => outline_of_all(trees)
+    :indented(_, inner) | :annotated(_, inner) => outline_of(inner.value)
+    :group(doc) => outline_of(doc.tree.value)
+  }
+}
+
+pub spec fn outline_of_all<A: Owned>(trees: [Frozen<Tree<A>>]) -> Outline {
+  if trees.is_empty() { return Outline {} }
+  outline_of(trees[0].value).followed_by(outline_of_all(trees[1..]))
+}
+
 // The walk keeps its own stack, since a document can be deeper than the call stack allows.
 pub type Walk<A: Owned> {
   steps: List<Step<A>>,
   // The outline of the last group that began.
   pub readonly latest_group: Outline = Outline {},
 }
+  claim every step in @steps { step is not :emit(:group) }
 
 type Step<A: Owned> = visit(read Tree<A>) | visit_all([Frozen<Tree<A>>]) | emit(Token<A>)
 
@@ -82,6 +123,11 @@ pub fn Walk.next(edit self) -> Token<A>? {
     if result is some(token) { [token] + @remaining() } else { [] },
   )
   claim if result is none { @remaining().is_empty() }
+  claim if result is some(:group) {
+    every is_waiting: Bool {
+      @latest_group.must_break(is_waiting) == lands_within(@remaining(), 1, is_waiting)
+    }
+  }
 
   while @steps.pop() is some(step) {
     decreases work_left(@steps)
@@ -103,9 +149,11 @@ pub fn Walk.next(edit self) -> Token<A>? {
           @steps.extend([:emit(:end_indent), :visit(inner.value)])
           return :indent(indent)
         }
-        :group(inner, outline) => {
-          @latest_group = outline
-          @steps.extend([:emit(:end_group), :visit(inner.value)])
+        :group(doc) => {
+          proof outline_is_true(doc.tree.value, [:end_group] + @remaining(), 1, false)
+          proof outline_is_true(doc.tree.value, [:end_group] + @remaining(), 1, true)
+          @latest_group = doc.outline
+          @steps.extend([:emit(:end_group), :visit(doc.tree.value)])
           return :group
         }
         :annotated(annotation, inner) => {
