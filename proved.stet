@@ -1,8 +1,11 @@
 // The laws that users rely on, stated about the real functions. This file is only here for its
 // proofs, and can't be imported.
 
-part as_written, proofs/groups, proofs/laws, proofs/recipes
+part as_written, proofs/bare, proofs/groups, proofs/laws, proofs/recipes
 
+import ./placing {
+  Wait, crossing, kept, landing, moved, placed, released, spelled, spelled_words, wait_after,
+}
 import ./pretty {
   Choice, Doc, align, annotate, concat, empty, group, hard_line, if_broken, joined_tokens, line,
   nest, soft_line, text,
@@ -12,19 +15,21 @@ import ./rules {
   layout_of, output_of, page_after, printed, text_output, text_width, token_width, tokens_of_text,
   with_bare_blank_lines,
 }
-import ./tree { Token, Tree, tokens_of, tokens_of_all }
+import ./tree { Token, Tree, has_comment, lands_within, tokens_of, tokens_of_all, waits_after }
 
 // Only a stored function can be passed on to `layout`.
 pub data Paper { width: Int, measure: fn(Str) -> Int }
 
 // At every width, the events are the document's own text and annotations, in order. All that's left
 // to choose is the whitespace at each line, and which side of each conditional text is printed.
+// Comments are placed first, in the same way at every width, and that leaves a document with none
+// as it is.
 pub proof fn only_whitespace_and_conditional_text_vary(doc: Doc<Int>, paper: Paper) {
   claim if doc.layout(paper.width, paper.measure) returns layout {
-    is_a_printing(layout.remaining(), doc.tokens())
+    is_a_printing(layout.remaining(), placed(doc.tokens()))
   }
 
-  printing_follows_tokens(doc.tokens(), Page {}, paper.width, paper.measure)
+  printing_follows_tokens(placed(doc.tokens()), Page {}, paper.width, paper.measure)
 }
 
 spec fn is_a_printing(outputs: [Output<Int>], tokens: [Token<Int>]) -> Bool {
@@ -39,10 +44,10 @@ spec fn is_a_printing(outputs: [Output<Int>], tokens: [Token<Int>]) -> Bool {
 
 spec fn may_print(token: Token<Int>, output: Output<Int>) -> Bool {
   match (token, output) {
-    (:text(given), :text(text)) => text == given
+    (:text(given) | :marker(given), :text(text)) => text == given
     (:conditional(broken, flat), :text(text)) => text == broken or text == flat
-    (:line(:space), :text(text)) => text == " "
-    (:line(line), :new_line(indent)) => line is not :verbatim or indent == 0
+    (:line(:space | :end_of_code), :text(text)) => text == " "
+    (:line(:space | :soft | :hard), :new_line(_)) | (:line(:verbatim), :new_line(0)) => true
     (:begin(given), :begin(annotation)) | (:end(given), :end(annotation)) => annotation == given
     else => false
   }
@@ -52,9 +57,9 @@ spec fn may_print_nothing(token: Token<Int>) -> Bool {
   match token {
     :text(text) => text.is_empty()
     :conditional(broken, flat) => broken.is_empty() or flat.is_empty()
-    :line(line) => line is :soft
-    :begin(_) | :end(_) => false
-    :comment(_, _) | :marker(_) | :indent(_) | :end_indent | :group | :end_group => true
+    :line(line) => line is :soft | :end_of_code
+    :comment(_, _) | :begin(_) | :end(_) => false
+    :marker(_) | :indent(_) | :end_indent | :group | :end_group => true
   }
 }
 
@@ -140,6 +145,7 @@ pub proof fn every_written_group_is_flat_if_it_fits(recipe: Recipe, paper: Paper
 }
 
 // Keeping a group on one line never makes that line overflow, whatever comes after the group.
+// Only a comment may.
 pub proof fn a_flat_group_never_overflows(
   tokens: [Token<Int>],
   page: Page,
@@ -147,9 +153,26 @@ pub proof fn a_flat_group_never_overflows(
   measure: fn(Str) -> Int,
 ) {
   require page.flat_depth == 0 and is_flat_at(tokens, page, width, measure)
-  claim page.column + first_line_width(printed(tokens, page, width, measure), measure) <= width
+  claim page.column + first_line_width(printed_code(tokens, page, width, measure), measure) <= width
 
   a_line_that_can_fit_does(tokens, page, width, measure)
+}
+
+// What's printed before the next comment, or the next line of one.
+spec fn printed_code(
+  tokens: [Token<Int>],
+  page: Page,
+  width: Int,
+  measure: fn(Str) -> Int,
+) -> [Output<Int>] {
+  claim result.size <= printed(tokens, page, width, measure).size
+    and identical(result, printed(tokens, page, width, measure)[..result.size])
+
+  token = tokens.first() else return []
+  is_flat = is_flat_at(tokens, page, width, measure)
+  if token is :line(:end_of_code) or (token is :marker(_) and not is_flat) { return [] }
+  output_of(token, is_flat, page)
+    + printed_code(tokens[1..], page_after(token, is_flat, page, measure), width, measure)
 }
 
 spec fn first_line_width(outputs: [Output<Int>], measure: fn(Str) -> Int) -> Int {
@@ -228,9 +251,11 @@ pub proof fn annotations_never_affect_the_layout(a: Doc<Int>, b: Doc<Int>, paper
   }
 
   // Each document has the text of its bare tokens, and those are the same.
-  events_ignore_annotations(a.tokens(), Page {}, paper.width, paper.measure)
+  placing_ignores_annotations(a.tokens())
+  events_ignore_annotations(placed(a.tokens()), Page {}, paper.width, paper.measure)
   text_ignores_annotations(layout_of(a.tokens(), paper.width, paper.measure), paper.measure)
-  events_ignore_annotations(b.tokens(), Page {}, paper.width, paper.measure)
+  placing_ignores_annotations(b.tokens())
+  events_ignore_annotations(placed(b.tokens()), Page {}, paper.width, paper.measure)
   text_ignores_annotations(layout_of(b.tokens(), paper.width, paper.measure), paper.measure)
 }
 
@@ -242,8 +267,10 @@ pub proof fn annotations_never_affect_other_events(a: Doc<Int>, b: Doc<Int>, pap
     identical(bare_outputs(first.remaining()), bare_outputs(second.remaining()))
   }
 
-  events_ignore_annotations(a.tokens(), Page {}, paper.width, paper.measure)
-  events_ignore_annotations(b.tokens(), Page {}, paper.width, paper.measure)
+  placing_ignores_annotations(a.tokens())
+  events_ignore_annotations(placed(a.tokens()), Page {}, paper.width, paper.measure)
+  placing_ignores_annotations(b.tokens())
+  events_ignore_annotations(placed(b.tokens()), Page {}, paper.width, paper.measure)
 }
 
 spec fn bare_outputs(outputs: [Output<Int>]) -> [Output<Int>] {

@@ -1,0 +1,114 @@
+// Shows that annotations make no difference to where comments are placed.
+
+part of proved
+
+proof fn placing_ignores_annotations(tokens: [Token<Int>]) {
+  claim identical(bare_tokens(placed(tokens)), placed(bare_tokens(tokens)))
+
+  keeping_ignores_annotations(tokens, false, 0)
+  moving_ignores_annotations(kept(tokens, false, 0), Wait<Int> {}, Wait<Int> {})
+  spelling_ignores_annotations(moved(kept(tokens, false, 0), Wait<Int> {}))
+}
+
+proof fn landing_ignores_annotations(tokens: [Token<Int>], depth: Int, is_waiting: Bool) {
+  claim lands_within(bare_tokens(tokens), depth, is_waiting)
+    == lands_within(tokens, depth, is_waiting)
+
+  if tokens.first() is some(token) {
+    bare_tokens_step(tokens)
+    inner = depth + Int(token is :group) - Int(token is :end_group)
+    landing_ignores_annotations(tokens[1..], inner, waits_after(token, is_waiting))
+  }
+}
+
+proof fn keeping_ignores_annotations(tokens: [Token<Int>], is_waiting: Bool, depth: Int) {
+  claim identical(
+    bare_tokens(kept(tokens, is_waiting, depth)),
+    kept(bare_tokens(tokens), is_waiting, depth),
+  )
+  claim has_comment(bare_tokens(tokens)) == has_comment(tokens)
+
+  if tokens.first() is some(token) {
+    bare_tokens_step(tokens)
+    landing_ignores_annotations(tokens[1..], 1, is_waiting)
+    keeping_ignores_annotations(tokens[1..], waits_after(token, is_waiting), depth)
+    if token is :group {
+      keeping_ignores_annotations(tokens[1..], is_waiting, depth + 1)
+    }
+
+    if token is :end_group {
+      keeping_ignores_annotations(tokens[1..], is_waiting, depth - 1)
+    }
+  }
+}
+
+// Whether `bare` is `wait` without its annotations.
+spec fn is_bare_wait(bare: Wait<Int>, wait: Wait<Int>) -> Bool {
+  bare.open.is_empty()
+    and identical(bare.held, bare_tokens(wait.held))
+    and bare.held.is_empty() == wait.held.is_empty()
+}
+
+proof fn a_crossing_is_all_annotations(open: [read Int], from: Int, to: Int) {
+  claim bare_tokens(crossing(open, from, to)).is_empty()
+}
+
+proof fn bare_landing(wait: Wait<Int>, bare: Wait<Int>) {
+  require is_bare_wait(bare, wait)
+  claim identical(bare_tokens(landing(wait)), landing(bare))
+
+  a_crossing_is_all_annotations(wait.open, wait.shown_depth, wait.shared_depth)
+  a_crossing_is_all_annotations(wait.open, wait.held_depth, wait.open.size)
+}
+
+proof fn bare_move(token: Token<Int>, wait: Wait<Int>, bare: Wait<Int>) {
+  require is_bare_wait(bare, wait)
+
+  spec is_annotation = token is :begin(_) | :end(_)
+  claim identical(
+    bare_tokens(released(token, wait)),
+    if is_annotation { [] } else { released(token, bare) },
+  )
+  claim is_bare_wait(
+    if is_annotation { bare } else { wait_after(token, bare) },
+    wait_after(token, wait),
+  )
+
+  bare_landing(wait, bare)
+  a_crossing_is_all_annotations(wait.open, wait.shown_depth, wait.open.size)
+  a_crossing_is_all_annotations(wait.open, wait.held_depth, wait.open.size)
+}
+
+proof fn moving_ignores_annotations(tokens: [Token<Int>], wait: Wait<Int>, bare: Wait<Int>) {
+  require is_bare_wait(bare, wait)
+  claim identical(bare_tokens(moved(tokens, wait)), moved(bare_tokens(tokens), bare))
+
+  if tokens.first() is some(token) {
+    bare_tokens_step(tokens)
+    bare_move(token, wait, bare)
+    if token is :begin(_) | :end(_) {
+      moving_ignores_annotations(tokens[1..], wait_after(token, wait), bare)
+    } else {
+      moving_ignores_annotations(tokens[1..], wait_after(token, wait), wait_after(token, bare))
+    }
+  } else {
+    bare_landing(wait, bare)
+  }
+}
+
+proof fn spelling_ignores_annotations(tokens: [Token<Int>]) {
+  claim identical(bare_tokens(spelled(tokens)), spelled(bare_tokens(tokens)))
+
+  if tokens.first() is some(token) {
+    bare_tokens_step(tokens)
+    if token is :comment(marker, prose) { words_are_bare(marker, prose.word_list(), true) }
+    spelling_ignores_annotations(tokens[1..])
+  }
+}
+
+proof fn words_are_bare(marker: Str, words: [List<u8>], is_first: Bool) {
+  spec tokens = spelled_words<Int>(marker, words, is_first)
+  claim identical(bare_tokens(tokens), tokens)
+
+  if not words.is_empty() { words_are_bare(marker, words[1..], false) }
+}
