@@ -1,10 +1,17 @@
 // The laws that users rely on, stated about the real functions. This file is only here for its
 // proofs, and can't be imported.
 
-part as_written, proofs/bare, proofs/groups, proofs/laws, proofs/recipes
+part as_written
+part comment_laws
+part proofs/bare
+part proofs/comments
+part proofs/groups
+part proofs/laws
+part proofs/recipes
 
 import ./placing {
-  Wait, crossing, kept, landing, moved, placed, released, spelled, spelled_words, wait_after,
+  Wait, covers_comment, crossing, kept, landing, moved, placed, released, spelled, spelled_words,
+  wait_after,
 }
 import ./pretty {
   Choice, Doc, align, annotate, concat, empty, group, hard_line, if_broken, joined_tokens, line,
@@ -15,7 +22,9 @@ import ./rules {
   layout_of, output_of, page_after, printed, text_output, text_width, token_width, tokens_of_text,
   with_bare_blank_lines,
 }
-import ./tree { Token, Tree, has_comment, lands_within, tokens_of, tokens_of_all, waits_after }
+import ./tree {
+  Token, Tree, has_comment, is_break, lands_within, tokens_of, tokens_of_all, waits_after,
+}
 
 // Only a stored function can be passed on to `layout`.
 pub data Paper { width: Int, measure: fn(Str) -> Int }
@@ -81,8 +90,13 @@ pub proof fn annotations_are_properly_nested(doc: Doc<Int>, paper: Paper) {
   }
 
   tree_is_balanced(doc.tree.value, [], [])
-  printing_follows_tokens(doc.tokens(), Page {}, paper.width, paper.measure)
-  printing_keeps_nesting(layout_of(doc.tokens(), paper.width, paper.measure), doc.tokens(), [])
+  placing_keeps_balance(doc.tokens())
+  printing_follows_tokens(placed(doc.tokens()), Page {}, paper.width, paper.measure)
+  printing_keeps_nesting(
+    layout_of(doc.tokens(), paper.width, paper.measure),
+    placed(doc.tokens()),
+    [],
+  )
 }
 
 // `open` has the annotations that have begun, innermost first.
