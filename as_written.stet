@@ -11,6 +11,8 @@ pub type Recipe =
   | line
   | soft_line
   | hard_line
+  | comment(Text)
+  | wrapped_comment(Text, Text)
   | concat(List<Recipe>)
   | nest(Int, Recipe)
   | align(Recipe)
@@ -29,6 +31,8 @@ pub fn built(recipe: Recipe) -> Doc<Int> {
     :line => line()
     :soft_line => soft_line()
     :hard_line => hard_line()
+    :comment(content) => comment(content)
+    :wrapped_comment(marker, prose) => wrapped_comment(marker, prose)
     :concat(parts) => {
       var docs = List<Doc<Int>>()
       for part in parts { docs.push(built(part)) }
@@ -51,6 +55,8 @@ spec fn written(recipe: Recipe) -> [Token<Int>] {
     :line => [:line(:space)]
     :soft_line => [:line(:soft)]
     :hard_line => [:line(:hard)]
+    :comment(content) => if content.is_empty() { [] } else { [:comment(content, "")] }
+    :wrapped_comment(marker, prose) => [:comment(marker, prose)]
     :concat(parts) => all_written(parts)
     :nest(spaces, inner) => [:indent(:by(spaces))] + written(inner) + [:end_indent]
     :align(inner) => [:indent(:to_column)] + written(inner) + [:end_indent]
@@ -61,6 +67,11 @@ spec fn written(recipe: Recipe) -> [Token<Int>] {
 
 spec fn all_written(parts: [Recipe]) -> [Token<Int>] {
   if parts.is_empty() { [] } else { written(parts[0]) + all_written(parts[1..]) }
+}
+
+// Moves each comment to its break, which becomes a hard line, and drops no group.
+spec fn placed_as_written(tokens: [Token<Int>]) -> [Token<Int>] {
+  if has_comment(tokens) { spelled(moved(tokens, Wait<Int> {})) } else { tokens }
 }
 
 // Whether the line can end within `room` more columns, when the tokens start inside `flat_depth`
@@ -80,7 +91,7 @@ spec fn can_end_within(
   is_flat = flat_depth > 0
   match token {
     :line(_) if not is_flat => true
-    :line(:hard | :verbatim) => false
+    :line(:hard | :verbatim | :end_of_code) => false
     :group => can_end_within(room, rest, flat_depth + 1, measure)
       or (not is_flat and can_end_within(room, rest, 0, measure))
     :end_group if is_flat => can_end_within(room, rest, flat_depth - 1, measure)

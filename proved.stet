@@ -6,7 +6,7 @@ part comment_laws
 part proofs/bare
 part proofs/comments
 part proofs/groups
-part proofs/laws
+part proofs/landings, proofs/laws
 part proofs/recipes
 
 import ./placing {
@@ -14,8 +14,8 @@ import ./placing {
   wait_after,
 }
 import ./pretty {
-  Choice, Doc, align, annotate, concat, empty, group, hard_line, if_broken, joined_tokens, line,
-  nest, soft_line, text,
+  Choice, Doc, align, annotate, comment, concat, empty, group, hard_line, if_broken, joined_tokens,
+  line, nest, soft_line, text, wrapped_comment,
 }
 import ./rules {
   Output, starts_blank, text_of, Page, columns_needed, extents_of, size_inside, size_of, is_flat_at,
@@ -142,20 +142,21 @@ pub proof fn a_span_covers_just_its_own_text(
 }
 
 // However a document was built, each group that was written is flat exactly when it fits, and one
-// with a forced line never does. So it makes no difference that `group` drops some.
+// with a forced line or a comment's break never does. So it makes no difference that `group` and
+// the placer drop some.
 pub proof fn every_written_group_is_flat_if_it_fits(recipe: Recipe, paper: Paper) {
   claim if built(recipe).layout(paper.width, paper.measure) returns layout {
     identical(
       layout.remaining(),
       with_bare_blank_lines(
-        printed_as_written(written(recipe), Page {}, paper.width, paper.measure)
+        printed_as_written(placed_as_written(written(recipe)), Page {}, paper.width, paper.measure)
       ),
     )
   }
 
   steps_are_as_written(recipe)
   choices_are_true(recipe, [], [])
-  dropping_groups_changes_nothing(steps_of(recipe), [], Page {}, paper.width, paper.measure)
+  dropping_groups_around_comments_changes_nothing(steps_of(recipe), paper.width, paper.measure)
 }
 
 // Keeping a group on one line never makes that line overflow, whatever comes after the group.

@@ -45,14 +45,15 @@ spec fn may_hold(open: [Choice], choice: Choice) -> Bool {
 
 // Whether each group's choice is true of what's in it.
 spec fn has_true_choices(steps: [Step], open: [Choice]) -> Bool {
-  step = steps.first() else return true
+  step = steps.first() else return open.is_empty()
   rest = steps[1..]
   match step.token {
     :group => (step.choice is not :must_break or is_forced_within(rest, 1))
       and has_true_choices(rest, [step.choice] + open)
     :end_group => open.size > 0 and open[0] == step.choice and has_true_choices(rest, open[1..])
-    :line(:hard | :verbatim) => may_hold(open, :must_break) and has_true_choices(rest, open)
-    :line(_) | :conditional(_, _) =>
+    :line(:hard | :verbatim | :end_of_code) =>
+      may_hold(open, :must_break) and has_true_choices(rest, open)
+    :line(_) | :conditional(_, _) | :marker(_) =>
       may_hold(open, :flat_or_broken) and has_true_choices(rest, open)
     else => has_true_choices(rest, open)
   }

@@ -4,7 +4,7 @@ part of proved
 
 spec fn choice_of(recipe: Recipe) -> Choice {
   match recipe {
-    :empty => :nothing
+    :empty | :comment(_) | :wrapped_comment(_, _) => :nothing
     :text(content) => if content.has('\n') { :must_break } else { :nothing }
     :if_broken(_, _) | :line | :soft_line => :flat_or_broken
     :hard_line => :must_break
@@ -40,9 +40,10 @@ spec fn enclosed(first: Token<Int>, inner: [Step], last: Token<Int>, choice: Cho
   [Step { token: first, choice }] + inner + [Step { token: last, choice }]
 }
 
+// Any group among these tokens is kept.
 spec fn plain_steps(tokens: [Token<Int>]) -> [Step] {
   token = tokens.first() else return []
-  [Step { token }] + plain_steps(tokens[1..])
+  [Step { token, choice: :flat_or_broken }] + plain_steps(tokens[1..])
 }
 
 spec fn is_built_from(doc: Doc<Int>, steps: [Step], choice: Choice) -> Bool {
