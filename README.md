@@ -32,6 +32,8 @@ buy(
 | `line()`, `soft_line()` | A line break, or in a flat group a space or nothing |
 | `hard_line()` | A line break always, which breaks every group around it |
 | `if_broken(broken, flat = "")` | One text or the other, as its group went. Neither may have a newline |
+| `comment(s)` | A line comment, kept as it is, at the next possible line break |
+| `wrapped_comment(marker, prose)` | The same, with its words wrapped and the marker on each line |
 | `nest(spaces, doc)` | New lines indented by that much more, or less if it's negative |
 | `align(doc)`, `hang(spaces, doc)` | New lines indented to, or from, the column where `doc` begins |
 | `annotate(value, doc)` | `doc`, with a value of your own type attached |
@@ -43,6 +45,43 @@ buy(
 
 A line that's outside every group breaks. Layout is greedy, so it may use more lines than it has
 to, and text that can't break still overflows. Documents never change, and are cheap to reuse.
+
+## Comments
+Write a comment beside the code that it's about. It waits for the next `line`, `soft_line` or
+`hard_line`, so a comma or a semicolon prints first, and nothing ever follows it on its line.
+
+```stet
+import local/pretty { Doc, comma_list, comment, concat, text, wrapped_comment }
+
+fn call(name: Str, arguments: [Doc]) -> Doc {
+  concat([text(name), comma_list("(", arguments, ")", trailing_comma: true)])
+}
+
+fn main() {
+  host = concat([call("env", [text("HOST")]), comment("// never empty")])
+  retries: Doc = concat([text("3"), wrapped_comment("//", "any more and the server locks us out")])
+  statement = concat([call("connect", [host, retries]), comment("// blocks"), text(";")])
+  Console.print(statement.render(30))
+}
+```
+```text
+connect(
+  env(HOST), // never empty
+  3, // any more and the
+     // server locks us out
+); // blocks
+```
+- That break is always taken, and every group around it breaks. Other groups decide as usual, and a
+  comment never counts toward whether one fits.
+- A newline inside `text` isn't such a break, so a comment never lands in a string literal. With no
+  break left, the comment ends the output.
+- One space goes before a comment, unless its line has no text. Several that wait for one break
+  each get a line, in the first one's column.
+- Each line of a wrapped comment has as many words as fit, and at least one. With no words, its
+  marker prints alone. `comment("")` is the empty document.
+- The annotations around a comment cover it where it lands, and not the text that it waited past.
+  So one that begins or ends while a comment waits may come out as several spans, each with its own
+  `:begin` and `:end`. One around just a comment has one span, which is exactly that comment.
 
 ## Output
 | Call | What it returns |
@@ -83,7 +122,7 @@ another way, such as in pixels, pass a named `fn(Str) -> Int` after the width. T
 text is measured separately, so don't split an emoji or a ligature between two.
 
 Only the current line is read ahead. A `:new_line` belongs to the line that it starts, and reads
-enough of that line to tell whether it's blank.
+enough of that line to tell whether it's blank. A wrapped comment is measured a word at a time.
 
 Time is in proportion to the size of the document and of its output, however deeply it's nested, and
 a million parts take under a second. The exception is a group with conditional text before its first
@@ -93,16 +132,22 @@ thousands of groups overflow a page that's thousands of columns wide. A trailing
 line, and needs no search.
 
 ## What's proved
-rules.stet states the layout plainly. The events of `layout`, the text of `render`, and the text and
-spans of `render_annotated` are proved to be exactly that. The laws in proved.stet follow from it.
-- At every width, your text and annotations come out complete and in order. Only whitespace and
-  conditional text vary. A newline inside `text` comes out as it is, with no indentation after it.
-- Every group that you write is flat exactly when its line can then end within the width, and that
-  line doesn't overflow. One with a `hard_line` or a newline in it always breaks. as_written.stet
-  states this with all groups in place, so it covers those that `group` drops as having no choice.
+placing.stet and rules.stet state the layout plainly. The events of `layout`, the text of `render`,
+and the text and spans of `render_annotated` are proved to be exactly that. The laws in proved.stet
+and comment_laws.stet follow from it.
+- At every width, your text comes out complete and in order, and so do the annotations of a document
+  with no comments. Only whitespace, conditional text and repeated markers vary. A newline inside
+  `text` comes out as it is, with no indentation after it.
+- At every width, each comment comes out once, in order, just before the break that it waits for or
+  at the end. Nothing follows it on its line.
+- Each text and comment is inside exactly the annotations that you wrote around it, in that order.
+- Every group that you write is flat exactly when its line can then end within the width, and only a
+  comment can overflow that line. One with a `hard_line`, a newline or a comment's break in it always
+  breaks. as_written.stet states this with all groups in place, so it covers those that are dropped
+  as having no choice.
 - Adding or removing annotations never changes the rendered text or the other events, and they come
-  out properly nested. Each has a span, whose bytes are just what's printed between its beginning
-  and its end.
+  out properly nested. Each `:begin` has a span, whose bytes are just what's printed up to its
+  `:end`.
 - Regrouping a concatenation, at any depth, never changes the events.
 - Rendering ends, if your measure does.
 
@@ -112,15 +157,18 @@ one of the package's, Stet proves that again for your own types and measure. The
 return, and don't show that a call won't panic.
 
 **Checked at run time.** A measurement below 0 or above 2^56 panics, and so does a newline in
-`if_broken`. Indexes and overflow are checked too, so it panics if the nesting, or the total width
-of all the text, passes the limit of an Int.
+`if_broken`, `comment` or a marker, and an empty marker. Indexes and overflow are checked too, so it
+panics if the nesting, or the total width of all the text, passes the limit of an Int.
 
 **Only tested.**
 - How far it reads ahead. On generated documents, it measures no text past the first place that
   settles whether a group fits.
-- Its speed, and very deep documents. test/scale.stet prints a million parts in many shapes, and
-  test/repeats.stet prints generated ones at a width of 80 and with no limit. Their time limits
-  catch quadratic time but not a small slowdown.
+- Its speed, and very deep documents. test/scale.stet prints a million parts or comments in many
+  shapes, and test/repeats.stet prints generated ones, without comments, at a width of 80 and with
+  no limit. Their time limits catch quadratic time but not a small slowdown.
+- How many spans an annotation has in a document with comments, and which whitespace they cover.
+- That comments line up, and that a wrapped one fills its lines. placing.stet builds those from
+  alignment and groups, but no law says what they then look like.
 - `spans_at`, and the shapes that combinators.stet builds. The laws hold of whatever those build,
   but it's only tested that annotating or regrouping their arguments leaves the layout alone.
 - That another program can add the package, run the examples above and pass its own proofs.
