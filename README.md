@@ -142,9 +142,9 @@ and comment_laws.stet follow from it.
   at the end. Nothing follows it on its line.
 - Each text and comment is inside exactly the annotations that you wrote around it, in that order.
 - Every group that you write is flat exactly when its line can then end within the width, and only a
-  comment can overflow that line. One with a `hard_line`, a newline or a comment's break in it always
-  breaks. as_written.stet states this with all groups in place, so it covers those that are dropped
-  as having no choice.
+  comment can overflow that line. One with a `hard_line`, a newline or a comment's break in it
+  always breaks. as_written.stet states this with all groups in place, so it covers those that are
+  dropped as having no choice.
 - Adding or removing annotations never changes the rendered text or the other events, and they come
   out properly nested. Each `:begin` has a span, whose bytes are just what's printed up to its
   `:end`.

@@ -234,7 +234,6 @@ fn Placer.show_annotations(edit self, depth: Int) {
 
   while @shown_depth != depth {
     decreases max(depth - @shown_depth, @shown_depth - depth)
-    invariant 0 <= @shown_depth <= @open.size
     invariant identical(
       @ready.items() + crossing(@open, @shown_depth, depth),
       (old @ready).items() + tokens,

@@ -169,11 +169,7 @@ fn joined_outline<A: Owned>(parts: [Doc<A>]) -> Outline {
   claim result == outline_of_all(parts.map(part => part.tree))
 
   var outline = Outline {}
-  for at, part in reverse parts {
-    invariant outline == outline_of_all(parts[at..].map(later => later.tree))
-
-    outline = part.outline.followed_by(outline)
-  }
+  for part in reverse parts { outline = part.outline.followed_by(outline) }
 
   outline
 }

@@ -282,6 +282,7 @@ pub proof fn annotations_never_affect_other_events(a: Doc<Int>, b: Doc<Int>, pap
     identical(bare_outputs(first.remaining()), bare_outputs(second.remaining()))
   }
 
+  // The same two steps apply to each document.
   placing_ignores_annotations(a.tokens())
   events_ignore_annotations(placed(a.tokens()), Page {}, paper.width, paper.measure)
   placing_ignores_annotations(b.tokens())

@@ -15,7 +15,6 @@ proof fn landing_ignores_annotations(tokens: [Token<Int>], depth: Int, is_waitin
     == lands_within(tokens, depth, is_waiting)
 
   if tokens.first() is some(token) {
-    bare_tokens_step(tokens)
     inner = depth + Int(token is :group) - Int(token is :end_group)
     landing_ignores_annotations(tokens[1..], inner, waits_after(token, is_waiting))
   }
@@ -84,7 +83,6 @@ proof fn moving_ignores_annotations(tokens: [Token<Int>], wait: Wait<Int>, bare:
   claim identical(bare_tokens(moved(tokens, wait)), moved(bare_tokens(tokens), bare))
 
   if tokens.first() is some(token) {
-    bare_tokens_step(tokens)
     bare_move(token, wait, bare)
     if token is :begin(_) | :end(_) {
       moving_ignores_annotations(tokens[1..], wait_after(token, wait), bare)

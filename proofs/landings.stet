@@ -35,15 +35,6 @@ spec fn has_no_groups(tokens: [Token<Int>]) -> Bool {
   every token in tokens { token is not :group | :end_group }
 }
 
-proof fn one_wait(token: Token<Int>, wait: Wait<Int>) {
-  spec after = wait_after(token, wait)
-  claim (not after.held.is_empty()) == waits_after(token, not wait.held.is_empty())
-  claim if has_no_groups(wait.held) {
-    has_no_groups(after.held)
-      and (token is :group | :end_group or has_no_groups(released(token, wait)))
-  }
-}
-
 proof fn spelling_splits(first: [Token<Int>], second: [Token<Int>]) {
   claim identical(spelled(first + second), spelled(first) + spelled(second))
 
@@ -147,7 +138,6 @@ proof fn one_step(steps: [Step], open: [Choice], wait: Wait<Int>, depth: Int) {
   )
   claim if steps[0].token is :group and depth > 0 { inner == depth + 1 }
 
-  one_wait(steps[0].token, wait)
   a_landing_is_in_outer_groups(all_tokens(steps[1..]), 1, depth, not wait.held.is_empty())
 }
 
@@ -167,7 +157,6 @@ proof fn one_kept_step(steps: [Step], open: [Choice], wait: Wait<Int>, depth: In
   claim identical(twice_kept(steps, open, wait, depth), if is_gone { rest } else { [token] + rest })
 
   one_step(steps, open, wait, depth)
-  one_wait(token, wait)
   if token is :group and not is_dropped(steps[0]) {
     landing_ignores_dropped_groups(
       steps[1..],
@@ -263,7 +252,6 @@ proof fn a_landing_is_a_forced_line(steps: [Step], wait: Wait<Int>, depth: Int, 
     after = wait_after(step.token, wait)
     inner = depth_after(steps, wait, depth)
     change = Int(step.token is :group) - Int(step.token is :end_group)
-    one_wait(step.token, wait)
     a_landing_is_a_forced_line(steps[1..], after, inner, within + change)
     if change == 0 {
       comments_may_precede(
