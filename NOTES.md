@@ -1,7 +1,11 @@
 # Notes
 
 ## Open questions about the spec
-None.
+- Should spaces that I wrote myself be dropped from the end of a line too, as in `text("a ")`? The
+  ticket on stray spaces says that a line's last spaces always go, but it doesn't name rules 1, 4
+  and 10, by which none of my text or comments is lost. Dropping them would also change a multi-line
+  string literal. So those rules win: spaces in text, conditional text, a kept comment or a marker
+  stay, and such a line still ends with them.
 
 ## Rules that must always hold
 1. Changing the width changes only whitespace and conditional text, which includes a wrapped
@@ -22,6 +26,10 @@ None.
     text at every width.
 11. Time is in proportion to the document and its output, however many comments wait for one break.
     The one exception is the slow case in README.md.
+12. A flat `line`'s space is dropped if no text or comment follows it on its line, even the last.
+    That changes nothing else: it still counts toward fitting and alignment, lines break in the same
+    places, and no span is added, removed or reordered.
+13. Plain text, annotated text and events all describe the same output.
 
 ## Other rules
 - "Fits" counts the group on one line, and whatever has to follow it on that line. Later groups on
@@ -31,8 +39,8 @@ None.
 - A tab has no width by default.
 - Each filled part is its own group.
 - A measurement above 2^56 panics, and so does nesting or a total width past the limit of an Int.
-- A line with no text isn't indented. Whitespace is never trimmed otherwise, so a flat `line` just
-  before a break leaves a space at the end of its line.
+- Text of mine that's only spaces, or has no width, is still text. So the indentation and the flat
+  `line`s before it on its line stay.
 - Conditional text follows the nearest group around it, and is broken outside every group.
 - A group that starts past the width breaks. Any width is allowed, even a negative one.
 - Indentation stops at the left margin, but nesting by -2 and then by 2 still cancels out.
@@ -41,7 +49,7 @@ None.
 - An empty part keeps its separators in `join`, `spread`, `fill` and `comma_list`.
 - Lines end with LF, and none is added at the end of the output.
 - With a measure whose space is wider than 1, `render` rounds alignment down to whole spaces.
-- A flat `line`'s space counts as text on its line, so a comment after it still gets its own space.
+- A flat `line`'s space stays before a comment, which still gets its own space.
 - The space before a comment is covered only by the annotations that are around both that comment
   and its break. The line break between two comments is covered by those around both.
 - An annotation around a comment leaves no empty span where it was written, unless it also holds
