@@ -12,20 +12,18 @@ pub type Event<A: Owned = ()> = printer.Event<A>
 // A document's events at one width. Each is worked out when it's asked for.
 pub type Layout<A: Owned = ()> {
   printer: printer.Printer<A>,
-  // The events that were read to find out whether the current line is blank.
-  held: Deque<Event<A>> = Deque(),
+  // What was read to find out whether the rest of the current line is blank.
+  held: Deque<printer.Draft<A>> = Deque(),
 }
-  claim every i, event in @held {
-    if event is :new_line(_) { i == @held.size - 1 }
+  claim every i, draft in @held {
+    if draft is :event(:text(_) | :new_line(_)) { i == @held.size - 1 }
   }
 
 // The events that are still to come.
-internal spec fn Layout.remaining(self) -> [rules.Output<A>] {
-  rules.with_bare_blank_lines(@unread())
-}
+internal spec fn Layout.remaining(self) -> [rules.Output<A>] { rules.trimmed(@unread()) }
 
 spec fn Layout.unread(self) -> [rules.Output<A>] {
-  @held.items().map(event => event.output()) + @printer.remaining()
+  @held.items().map(draft => draft.output()) + @printer.remaining()
 }
 
 pub Layout<A: Owned> is Iterator {
@@ -36,44 +34,49 @@ pub Layout<A: Owned> is Iterator {
     )
     claim if result is none { @remaining().is_empty() }
 
-    event = @held.pop_front() else try @printer.next()
+    loop {
+      decreases @unread().size
+      invariant identical(@remaining(), (old self).remaining())
 
-    // Without these steps the search is too long for an importer, which has no proofs/found.
-    prove identical((old self).unread(), [event.output()] + @unread())
-    proof first_output_comes_off(event.output(), @unread())
+      spec before = @unread()
+      draft = @held.pop_front() else try @printer.next()
 
-    // A blank line isn't indented, since that would be trailing whitespace.
-    if event is :new_line(_) and @line_is_blank() { :new_line(0) } else { event }
+      // Without these steps the search is too long for an importer, which has no proofs/found.
+      prove identical(before, [draft.output()] + @unread())
+      proof first_output_comes_off(draft.output(), @unread())
+
+      // A space or indentation with no text after it would be trailing whitespace.
+      match draft {
+        :space => if not @rest_is_blank() { return :text(" ") }
+        :event(:new_line(indent)) => return :new_line(if @rest_is_blank() { 0 } else { indent })
+        :event(event) => return event
+      }
+    }
   }
 }
 
 proof fn first_output_comes_off<A: Owned>(first: rules.Output<A>, rest: [rules.Output<A>]) {
-  spec is_bare = first is :new_line(_) and rules.starts_blank(rest)
   claim identical(
-    rules.with_bare_blank_lines([first] + rest),
-    [if is_bare { :new_line(0) } else { first }] + rules.with_bare_blank_lines(rest),
+    rules.trimmed([first] + rest),
+    rules.trimmed_output(first, rules.starts_blank(rest)) + rules.trimmed(rest),
   )
 }
 
-// Holds the events of a new line up to its first text, or up to its end if it has none.
-fn Layout.line_is_blank(edit self) -> Bool {
-  require @held.is_empty()
+// Holds the rest of the line up to its next text, or up to its end if it has none. Only the last
+// thing that's held can settle that, so a run of spaces is read just once.
+fn Layout.rest_is_blank(edit self) -> Bool {
   claim identical(@unread(), (old self).unread()) and result == rules.starts_blank(@unread())
 
-  while @printer.next() is some(event) {
+  loop {
     decreases @printer.remaining().size
     invariant identical(@unread(), (old self).unread())
-    invariant rules.starts_blank(@printer.remaining()) == rules.starts_blank((old self).unread())
 
-    @held.push_back(event)
-    match event {
-      :text(_) => return false
-      :new_line(_) => return true
-      :begin(_) | :end(_) => {}
+    match @held.last() {
+      some(:event(:text(_))) => return false
+      some(:event(:new_line(_))) => return true
+      else => @held.push_back(@printer.next() else return true)
     }
   }
-
-  true
 }
 
 // Returns the events to loop over, for output of your own such as colours or HTML.

@@ -82,7 +82,8 @@ pub fn text<A: Owned>(content: Str) -> Doc<A> {
   concat(parts)
 }
 
-// A space if its group stays on one line, and otherwise a line break.
+// A space if its group stays on one line, and otherwise a line break. The space is dropped if no
+// text or comment follows it on its line, but it still counts toward fitting and alignment.
 pub fn line<A: Owned>() -> Doc<A> {
   claim identical(result.tokens(), [:line(:space)]) and result.choice is :flat_or_broken
 

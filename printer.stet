@@ -24,11 +24,18 @@ pub spec fn Event.output(self) -> Output<A> {
   }
 }
 
+// An event, or a flat line's space, which only becomes one if text follows it on its line.
+pub type Draft<A: Owned> = event(Event<A>) | space
+
+pub spec fn Draft.output(self) -> Output<A> {
+  if self is :event(event) { event.output() } else { :space }
+}
+
 pub type Printer<A: Owned> { tokens: Lookahead<A>, cursor: Cursor = Cursor {} }
 
 type Cursor {
   column: Int = 0,
-  // Whether the current line has any text yet, even of no width.
+  // Whether the current line has any text or space yet, even of no width.
   has_text: Bool = false,
   // This may be negative, so that nesting by -2 and then by 2 leaves it as it was.
   indent: Int = 0,
@@ -60,10 +67,10 @@ spec fn Cursor.page(self) -> Page {
   }
 }
 
-pub fn Printer.next(edit self) -> Event<A>? {
+pub fn Printer.next(edit self) -> Draft<A>? {
   claim identical(
     (old self).remaining(),
-    if result is some(event) { [event.output()] + @remaining() } else { [] },
+    if result is some(draft) { [draft.output()] + @remaining() } else { [] },
   )
   claim if result is none { @remaining().is_empty() }
 
@@ -75,12 +82,12 @@ pub fn Printer.next(edit self) -> Event<A>? {
     is_flat =
       @cursor.flat_depth > 0 or (item.token is :group and @tokens.group_fits(@cursor.column))
     @tokens.advance()
-    if @cursor.print(item, is_flat, @tokens.ruler) is some(event) { return event }
+    if @cursor.print(item, is_flat, @tokens.ruler) is some(draft) { return draft }
   }
 }
 
-// Moves past one token, and returns its event if it has one.
-fn Cursor.print<A: Owned>(edit self, item: Measured<A>, is_flat: Bool, ruler: Ruler) -> Event<A>? {
+// Moves past one token, and returns what it prints, if anything.
+fn Cursor.print<A: Owned>(edit self, item: Measured<A>, is_flat: Bool, ruler: Ruler) -> Draft<A>? {
   from item
   claim if item.measures(item.token, ruler) {
     identical(@page(), page_after(item.token, is_flat, (old self).page(), ruler.measure))
@@ -88,7 +95,7 @@ fn Cursor.print<A: Owned>(edit self, item: Measured<A>, is_flat: Bool, ruler: Ru
 
   claim identical(
     output_of(item.token, is_flat, (old self).page()),
-    if result is some(event) { [event.output()] } else { [] },
+    if result is some(draft) { [draft.output()] } else { [] },
   )
 
   @column += if is_flat { item.flat } else { item.broken }
@@ -97,13 +104,17 @@ fn Cursor.print<A: Owned>(edit self, item: Measured<A>, is_flat: Bool, ruler: Ru
     :conditional(broken, flat) => return @write(if is_flat { flat } else { broken })
     :line(:end_of_code) => if @has_text {
       @column += ruler.space
-      return :text(" ")
+      return :event(:text(" "))
     }
+    :line(:space) if is_flat => {
+      @has_text = true
+      return :space
+    }
+    :line(:soft) if is_flat => {}
     :line(line) => {
-      if is_flat and not line.is_forced { return @write(line.flat) }
       @column = if line is :verbatim { 0 } else { max(@indent, 0) }
       @has_text = false
-      return :new_line(@column)
+      return :event(:new_line(@column))
     }
     :marker(marker) => if not is_flat {
       @column += ruler.width_of(marker)
@@ -120,17 +131,17 @@ fn Cursor.print<A: Owned>(edit self, item: Measured<A>, is_flat: Bool, ruler: Ru
     :end_indent => @indent = @outer_indents.pop() else panic("an indent ended twice")
     :group => if is_flat { @flat_depth += 1 }
     :end_group => if is_flat { @flat_depth -= 1 }
-    :begin(annotation) => return :begin(annotation)
-    :end(annotation) => return :end(annotation)
+    :begin(annotation) => return :event(:begin(annotation))
+    :end(annotation) => return :event(:end(annotation))
   }
 
   none
 }
 
-fn Cursor.write<A: Owned>(edit self, text: Str) -> Event<A>? {
+fn Cursor.write<A: Owned>(edit self, text: Str) -> Draft<A>? {
   from text
 
   if text.is_empty() { return none }
   @has_text = true
-  :text(text)
+  :event(:text(text))
 }

@@ -20,7 +20,7 @@ import ./pretty {
 import ./rules {
   Output, starts_blank, text_of, Page, columns_needed, extents_of, size_inside, size_of, is_flat_at,
   layout_of, output_of, page_after, printed, text_output, text_width, token_width, tokens_of_text,
-  with_bare_blank_lines,
+  trimmed,
 }
 import ./tree {
   Token, Tree, has_comment, is_break, lands_within, tokens_of, tokens_of_all, waits_after,
@@ -45,7 +45,8 @@ spec fn is_a_printing(outputs: [Output<Int>], tokens: [Token<Int>]) -> Bool {
   decreases tokens.size
 
   token = tokens.first() else return outputs.is_empty()
-  (may_print_nothing(token) and is_a_printing(outputs, tokens[1..]))
+  is_stray_space = token is :line(:space) and starts_blank(outputs)
+  ((may_print_nothing(token) or is_stray_space) and is_a_printing(outputs, tokens[1..]))
     or (outputs.size > 0
       and may_print(token, outputs[0])
       and is_a_printing(outputs[1..], tokens[1..]))
@@ -106,7 +107,7 @@ spec fn are_nested(outputs: [Output<Int>], open: [Int]) -> Bool {
     :begin(annotation) => are_nested(outputs[1..], [annotation] + open)
     :end(annotation) =>
       open.size > 0 and open[0] == annotation and are_nested(outputs[1..], open[1..])
-    :text(_) | :new_line(_) => are_nested(outputs[1..], open)
+    :text(_) | :space | :new_line(_) => are_nested(outputs[1..], open)
   }
 }
 
@@ -148,7 +149,7 @@ pub proof fn every_written_group_is_flat_if_it_fits(recipe: Recipe, paper: Paper
   claim if built(recipe).layout(paper.width, paper.measure) returns layout {
     identical(
       layout.remaining(),
-      with_bare_blank_lines(
+      trimmed(
         printed_as_written(placed_as_written(written(recipe)), Page {}, paper.width, paper.measure)
       ),
     )
@@ -195,6 +196,7 @@ spec fn first_line_width(outputs: [Output<Int>], measure: fn(Str) -> Int) -> Int
   match output {
     :new_line(_) => 0
     :text(text) => text_width(text, measure) + first_line_width(outputs[1..], measure)
+    :space => text_width(" ", measure) + first_line_width(outputs[1..], measure)
     :begin(_) | :end(_) => first_line_width(outputs[1..], measure)
   }
 }

@@ -4,8 +4,8 @@
 import ./placing { placed }
 import ./tree { Token }
 
-// An event, with no limit on its indentation.
-pub spec type Output<A: Owned> = text(Str) | new_line(Int) | begin(read A) | end(read A)
+// An event, with no limit on its indentation, or a flat line's space that has yet to be `trimmed`.
+pub spec type Output<A: Owned> = text(Str) | space | new_line(Int) | begin(read A) | end(read A)
 
 // The state of the page between two tokens.
 pub spec data Page {
@@ -74,7 +74,7 @@ pub spec fn layout_of<A: Owned>(
   width: Int,
   measure: fn(Str) -> Int,
 ) -> [Output<A>] {
-  with_bare_blank_lines(printed(placed(tokens), Page {}, width, measure))
+  trimmed(printed(placed(tokens), Page {}, width, measure))
 }
 
 // A group is flat if it's inside a flat one, or if the line can then end within the width.
@@ -106,7 +106,7 @@ pub spec fn output_of<A: Owned>(token: Token<A>, is_flat: Bool, page: Page) -> [
     :text(text) => text_output(text)
     :conditional(broken, flat) => text_output(if is_flat { flat } else { broken })
     :marker(marker) => if is_flat { [] } else { text_output(marker) }
-    :line(:space) if is_flat => [:text(" ")]
+    :line(:space) if is_flat => [:space]
     :line(:soft) if is_flat => []
     :line(:end_of_code) => if page.has_text { [:text(" ")] } else { [] }
     :line(:verbatim) => [:new_line(0)]
@@ -153,22 +153,29 @@ pub spec fn page_after<A: Owned>(
         column: page.column + text_width(text, measure),
         has_text: true,
       }
+      some(:space) => Page {
+        ..page,
+        column: page.column + text_width(" ", measure),
+        has_text: true,
+      }
       else => page
     }
   }
 }
 
-// Takes the indentation off each line that has no text.
-pub spec fn with_bare_blank_lines<A: Owned>(outputs: [Output<A>]) -> [Output<A>] {
+// Drops the indentation and the flat lines' spaces that have no text after them on their line.
+// The user's own text is never trimmed, since its spaces may be part of a string literal.
+pub spec fn trimmed<A: Owned>(outputs: [Output<A>]) -> [Output<A>] {
   output = outputs.first() else return []
-  rest = outputs[1..]
-  bare: Output<A> = if output is :new_line(_) and starts_blank(rest) {
-    :new_line(0)
-  } else {
-    output
-  }
+  trimmed_output(output, starts_blank(outputs[1..])) + trimmed(outputs[1..])
+}
 
-  [bare] + with_bare_blank_lines(rest)
+pub spec fn trimmed_output<A: Owned>(output: Output<A>, rest_is_blank: Bool) -> [Output<A>] {
+  match output {
+    :space => if rest_is_blank { [] } else { [:text(" ")] }
+    :new_line(_) if rest_is_blank => [:new_line(0)]
+    else => [output]
+  }
 }
 
 pub spec fn starts_blank<A: Owned>(outputs: [Output<A>]) -> Bool {
@@ -176,7 +183,7 @@ pub spec fn starts_blank<A: Owned>(outputs: [Output<A>]) -> Bool {
   match output {
     :text(_) => false
     :new_line(_) => true
-    :begin(_) | :end(_) => starts_blank(outputs[1..])
+    :space | :begin(_) | :end(_) => starts_blank(outputs[1..])
   }
 }
 
@@ -191,6 +198,7 @@ pub spec fn bytes_of<A: Owned>(output: Output<A>, indent_unit: Int) -> [u8] {
 
   match output {
     :text(text) => text.bytes
+    :space => [' ']
     :new_line(indent) => ['\n'] + repeated_byte(' ', max(indent / indent_unit, 0))
     :begin(_) | :end(_) => []
   }
@@ -222,7 +230,7 @@ pub spec fn size_inside<A: Owned>(
   match outputs[0] {
     :begin(_) => size_inside(outputs[1..], depth + 1, measure)
     :end(_) => size_inside(outputs[1..], depth - 1, measure)
-    :text(_) | :new_line(_) =>
+    :text(_) | :space | :new_line(_) =>
       size_of(outputs[0], measure) + size_inside(outputs[1..], depth, measure)
   }
 }

@@ -5,14 +5,14 @@ part proofs/tree
 import ./outline { Outline }
 import ./pretty { Doc }
 
-// A place where a line may end. `flat` is what it prints if it doesn't. The placer puts
-// `end_of_code` before a line's comment, and the groups before it take the line to end there.
-pub table Line | flat: Str | is_forced: Bool | takes_comments: Bool {
-  space        | " "       | false           | true
-  soft         | ""        | false           | true
-  hard         | ""        | true            | true
-  verbatim     | ""        | true            | false
-  end_of_code  | ""        | true            | false
+// A place where a line may end. The placer puts `end_of_code` before a line's comment, and the
+// groups before it take the line to end there.
+pub table Line | is_forced: Bool | takes_comments: Bool {
+  space        | false           | true
+  soft         | false           | true
+  hard         | true            | true
+  verbatim     | true            | false
+  end_of_code  | true            | false
 }
 
 pub type Indent = by(Int) | to_column

@@ -9,7 +9,7 @@ proof fn printing_follows_tokens(
   measure: fn(Str) -> Int,
 ) {
   require not has_comment(tokens)
-  claim is_a_printing(with_bare_blank_lines(printed(tokens, page, width, measure)), tokens)
+  claim is_a_printing(trimmed(printed(tokens, page, width, measure)), tokens)
 
   if tokens.first() is some(token) {
     after = page_after(token, is_flat_at(tokens, page, width, measure), page, measure)
@@ -124,7 +124,7 @@ proof fn size_of_nested(
     match output {
       :begin(annotation) => size_of_nested(inside[1..], [annotation] + open, rest, measure)
       :end(_) => size_of_nested(inside[1..], open[1..], rest, measure)
-      :text(_) | :new_line(_) => size_of_nested(inside[1..], open, rest, measure)
+      :text(_) | :space | :new_line(_) => size_of_nested(inside[1..], open, rest, measure)
     }
   }
 }
@@ -207,7 +207,7 @@ proof fn events_ignore_annotations(
   spec whole = printed(tokens, page, width, measure)
   spec bare = printed(bare_tokens(tokens), page, width, measure)
   claim starts_blank(whole) == starts_blank(bare)
-  claim identical(bare_outputs(with_bare_blank_lines(whole)), with_bare_blank_lines(bare))
+  claim identical(bare_outputs(trimmed(whole)), trimmed(bare))
 
   if tokens.first() is some(token) {
     bare_tokens_step(tokens)

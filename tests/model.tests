@@ -10,12 +10,16 @@ import ./shapes {
   with_comments,
 }
 
-// Stands for a space of indentation until the end, so that it can be removed from blank lines.
+// These stand for a space of indentation and a flat line's space until the end, so that they can be
+// removed from the ends of lines.
 const indent_mark = "_"
+const space_mark = "~"
 
 // These stand where an annotation begins and ends. As control characters, they have no width.
 const begin_mark = "\u{2}"
 const end_mark = "\u{3}"
+
+const marks = ascii_set_where(byte => (indent_mark + space_mark + begin_mark + end_mark).has(byte))
 
 data Task { shape: read Shape, indent: Int, is_flat: Bool, has_begun: Bool = false }
 
@@ -42,7 +46,7 @@ fn Model.print(edit self, state: State, is_trial: Bool) -> Text {
     match task.shape {
       :word(word) => out.add(word.text)
       :if_broken(broken, flat) => out.add(if task.is_flat { flat.text } else { broken.text })
-      :line => out.add(if task.is_flat { " " } else { new_line })
+      :line => out.add(if task.is_flat { space_mark } else { new_line })
       :soft_line => if not task.is_flat { out.add(new_line) }
       :hard_line => out.add(new_line)
       :comment(_) | :wrapped_comment(_) => if is_comment(task.shape) { waiting.push(task.shape) }
@@ -133,10 +137,17 @@ fn columns(text: Str) -> Int { unicode.display_width(text) }
 fn modeled(shape: Shape, width: Int) -> Annotated<Int> {
   var model = Model { width }
   out = model.print(State { out: "", tasks: [Task { shape, indent: 0, is_flat: false }] }, false)
-  marked = out.split('\n')
-    .map(line => line.replace(indent_mark, if is_blank(line) { "" } else { " " }))
-    .join("\n")
+  marked = out.split('\n').map(line => without_stray_spaces(line)).join("\n")
   Annotated { text: unmarked(marked), spans: spans_in(marked, labels_of(shape)) }
+}
+
+fn without_stray_spaces(line: Str) -> Text {
+  kept = line.trim_end_chars(marks)
+  with_spaces_as(kept, " ") + with_spaces_as(line[kept.size..], "")
+}
+
+fn with_spaces_as(text: Str, space: Str) -> Text {
+  text.replace(indent_mark, space).replace(space_mark, space)
 }
 
 fn is_blank(line: Str) -> Bool { unmarked(line).replace(indent_mark, "").is_empty() }
