@@ -111,6 +111,7 @@ fn main() {
   if spans.size != count { fail WrongSpans { count: spans.size } }
 
   check_comments()
+  check_spaces()
 }
 
 fn check_comments() {
@@ -149,4 +150,19 @@ fn check_comments() {
     4 * count,
     count + 1,
   )
+}
+
+// These would be quadratic if each space looked through the others for the end of its line.
+fn check_spaces() {
+  x: Doc<Int> = text("x")
+  space: Doc<Int> = group(line())
+  spaces = concat(List.filled(count, space))
+  check("spaces that end a line", concat([x, spaces, line(), x]), count + 1, 3, 2)
+  check("spaces that end the output", concat([x, spaces]), count + 1, 1, 1)
+  check("spaces before text", concat([x, spaces, x]), count + 2, count + 2, 1)
+
+  annotated = wrapped(empty(), doc => annotate(1, concat([space, doc])))
+  check("a line of annotated spaces", nest(2, concat([line(), annotated])), count + 2, 1, 2)
+  lines = concat(List.filled(count, concat([x, space, line()])))
+  check("a space at the end of each line", lines, 80, 2 * count, count + 1)
 }

@@ -1,4 +1,4 @@
-import pretty { Doc, comma_list, comment, concat, group, line, text, wrapped_comment }
+import pretty { Doc, annotate, comma_list, comment, concat, group, line, text, wrapped_comment }
 
 // The first events of a layout, as text.
 fn beginning(doc: Doc, width: Int, event_count: Int, take measure: fn(Str) -> Int) -> Text {
@@ -28,6 +28,15 @@ test "a group that fits is decided without looking past the next possible break"
 test "a group that doesn't fit is decided without looking past the width" {
   doc = group(concat([text("a"), line(), text("bcd"), text("too far")]))
   expect beginning(doc, 4, 3, size_unless_too_far) == "a\nbcd"
+}
+
+test "a space is kept or dropped without looking past the end of its line" {
+  space: Doc = group(line())
+  kept = concat([text("a"), space, text("b"), line(), text("too far")])
+  expect beginning(kept, 80, 3, size_unless_too_far) == "a b"
+
+  dropped = concat([annotate((), concat([text("a"), space])), line(), text("too far")])
+  expect beginning(dropped, 80, 3, size_unless_too_far) == "a"
 }
 
 test "a document too large ever to print still gives its first lines" {

@@ -6,8 +6,8 @@ import pretty { Annotated, Span }
 import random
 import unicode
 import ./shapes {
-  Shape, Width, busy_shape, doc_of, is_break, is_comment, marker, prose_of, rewritten,
-  with_comments,
+  Shape, Width, busy_shape, doc_of, fully_annotated, is_break, is_comment, marker, prose_of,
+  rewritten, with_comments, with_gaps,
 }
 
 // These stand for a space of indentation and a flat line's space until the end, so that they can be
@@ -220,4 +220,14 @@ test "with every part annotated, each span has exactly the model's bytes" (
   })
 
   expect doc_of(shape).render_annotated(width) == modeled(shape, width)
+}
+
+test "documents full of gaps lose the same spaces as in the model, in text and in spans" {
+  var rng = random.new(each(0..100))
+  shape = fully_annotated(with_gaps(busy_shape(edit rng, 3), edit rng))
+  commented = with_comments(shape, edit rng)
+  for width in 0..12 {
+    expect doc_of(shape).render_annotated(width) == modeled(shape, width)
+    expect doc_of(commented).render(width) == modeled(commented, width).text
+  }
 }

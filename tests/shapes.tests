@@ -13,6 +13,8 @@ pub table Word | text: Str {
   long         | "defgh"
   wide         | "日本"
   two_lines    | "i\njk"
+  spaced       | " l "
+  only_spaces  | "  "
 }
 
 pub type OneLine = Word where it is not :two_lines
@@ -85,6 +87,21 @@ pub fn with_comments(shape: Shape, edit rng: random.Rng) -> Shape {
     match rng.below(12) {
       0 => :concat([comment, part])
       1 => :concat([part, comment])
+      else => part
+    }
+  })
+}
+
+// Empties most words and puts spaces in others, so that many lines end with spaces of either kind.
+pub fn with_gaps(shape: Shape, edit rng: random.Rng) -> Shape {
+  rewritten(shape, part => {
+    if part is not :word(_) | :if_broken(_, _) { return part }
+
+    match rng.below(12) {
+      0..=2 => :word(:blank)
+      3..=6 => :group(:line)
+      7 => :word(:spaced)
+      8 => :if_broken(:spaced, :only_spaces)
       else => part
     }
   })

@@ -4,6 +4,8 @@ import pretty {
   Doc, Span, align, annotate, comment, concat, empty, fill, group, hard_line, if_broken, line, nest,
   spread, text, wrapped_comment,
 }
+import random
+import ./shapes { Width, busy_shape, doc_of, with_comments }
 
 fn shown(parts: [Doc<Int>], width: Int = 80) -> Text { concat(parts).render(width) }
 fn space() -> Doc<Int> { group(line()) }
@@ -88,4 +90,10 @@ test "the user's own spaces are never dropped" {
   expect shown([text("a"), if_broken(", "), space()]) == "a, "
   expect shown([text("a"), group(if_broken("", " ")), space()]) == "a "
   expect shown([comment("# c "), wrapped_comment("# ", "")]) == "# c \n# "
+}
+
+test "no line ends with a space, if no text or comment does" (seed: u32, width: Width) {
+  var rng = random.new(seed)
+  out = doc_of(with_comments(busy_shape(edit rng), edit rng)).render(width)
+  expect not out.contains(" \n") and not out.ends_with(" ")
 }
