@@ -71,12 +71,27 @@ fn Layout.rest_is_blank(edit self) -> Bool {
     decreases @printer.remaining().size
     invariant identical(@unread(), (old self).unread())
 
+    proof last_held_settles_it(@held.items(), @printer.remaining())
     match @held.last() {
       some(:event(:text(_))) => return false
       some(:event(:new_line(_))) => return true
       else => @held.push_back(@printer.next() else return true)
     }
   }
+}
+
+proof fn last_held_settles_it<A: Owned>(held: [printer.Draft<A>], rest: [rules.Output<A>]) {
+  require every i, draft in held {
+    if draft is :event(:text(_) | :new_line(_)) { i == held.size - 1 }
+  }
+
+  claim rules.starts_blank(held.map(draft => draft.output()) + rest) == match held.last() {
+    some(:event(:text(_))) => false
+    some(:event(:new_line(_))) => true
+    else => rules.starts_blank(rest)
+  }
+
+  if not held.is_empty() { last_held_settles_it(held[1..], rest) }
 }
 
 // Returns the events to loop over, for output of your own such as colours or HTML.

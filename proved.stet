@@ -41,6 +41,7 @@ pub proof fn only_whitespace_and_conditional_text_vary(doc: Doc<Int>, paper: Pap
   printing_follows_tokens(placed(doc.tokens()), Page {}, paper.width, paper.measure)
 }
 
+// A flat line prints its space exactly when text follows it on its line.
 spec fn is_a_printing(outputs: [Output<Int>], tokens: [Token<Int>]) -> Bool {
   decreases tokens.size
 
@@ -49,6 +50,7 @@ spec fn is_a_printing(outputs: [Output<Int>], tokens: [Token<Int>]) -> Bool {
   ((may_print_nothing(token) or is_stray_space) and is_a_printing(outputs, tokens[1..]))
     or (outputs.size > 0
       and may_print(token, outputs[0])
+      and not (token is :line(:space) and outputs[0] is :text(_) and starts_blank(outputs[1..]))
       and is_a_printing(outputs[1..], tokens[1..]))
 }
 

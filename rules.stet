@@ -166,6 +166,8 @@ pub spec fn page_after<A: Owned>(
 // Drops the indentation and the flat lines' spaces that have no text after them on their line.
 // The user's own text is never trimmed, since its spaces may be part of a string literal.
 pub spec fn trimmed<A: Owned>(outputs: [Output<A>]) -> [Output<A>] {
+  claim starts_blank(result) == starts_blank(outputs)
+
   output = outputs.first() else return []
   trimmed_output(output, starts_blank(outputs[1..])) + trimmed(outputs[1..])
 }
