@@ -8,6 +8,8 @@ part proofs/comments
 part proofs/groups
 part proofs/landings, proofs/laws
 part proofs/recipes
+part proofs/spaces
+part space_laws
 
 import ./placing {
   Wait, covers_comment, crossing, kept, landing, moved, placed, released, spelled, spelled_words,
