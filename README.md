@@ -46,6 +46,16 @@ buy(
 A line that's outside every group breaks. Layout is greedy, so it may use more lines than it has
 to, and text that can't break still overflows. Documents never change, and are cheap to reuse.
 
+## Spaces at the ends of lines
+The printer never leaves a space of its own at the end of a line, even the last one. A flat `line`'s
+space is dropped if no text or comment follows it on its line, and a line that's left with nothing
+isn't indented. So `spread([text("class A"), empty()])` prints `class A`, with no space after it.
+- A dropped space still counts toward whether a group fits, and toward the column of an `align`.
+- It has no event, and spans give positions in what's really printed. An annotation around only
+  dropped spaces comes out as an empty span at the end of its line.
+- Spaces that you write in `text`, `if_broken`, `comment` or a marker are never dropped, since they
+  may be part of a string literal. They count as text, so whatever comes before them stays too.
+
 ## Comments
 Write a comment beside the code that it's about. It waits for the next `line`, `soft_line` or
 `hard_line`, so a comma or a semicolon prints first, and nothing ever follows it on its line.
@@ -122,7 +132,8 @@ another way, such as in pixels, pass a named `fn(Str) -> Int` after the width. T
 text is measured separately, so don't split an emoji or a ligature between two.
 
 Only the current line is read ahead. A `:new_line` belongs to the line that it starts, and reads
-enough of that line to tell whether it's blank. A wrapped comment is measured a word at a time.
+enough of that line to tell whether it's blank. A flat `line`'s space reads on in the same way, to
+the next text or the end of its line. A wrapped comment is measured a word at a time.
 
 Time is in proportion to the size of the document and of its output, however deeply it's nested, and
 a million parts take under a second. The exception is a group with conditional text before its first
@@ -133,11 +144,15 @@ line, and needs no search.
 
 ## What's proved
 placing.stet and rules.stet state the layout plainly. The events of `layout`, the text of `render`,
-and the text and spans of `render_annotated` are proved to be exactly that. The laws in proved.stet
-and comment_laws.stet follow from it.
+and the text and spans of `render_annotated` are proved to be exactly that. The laws in proved.stet,
+comment_laws.stet and space_laws.stet follow from it.
 - At every width, your text comes out complete and in order, and so do the annotations of a document
   with no comments. Only whitespace, conditional text and repeated markers vary. A newline inside
   `text` comes out as it is, with no indentation after it.
+- A flat `line` prints its space exactly when text or a comment follows it on its line. Dropping
+  spaces moves no line break, and takes nothing from the text but spaces at the ends of lines.
+- In a document with no comments, no line ends with a space unless a line of one of your texts or
+  conditional texts does.
 - At every width, each comment comes out once, in order, just before the break that it waits for or
   at the end. Nothing follows it on its line.
 - Each text and comment is inside exactly the annotations that you wrote around it, in that order.
@@ -163,10 +178,11 @@ panics if the nesting, or the total width of all the text, passes the limit of a
 **Only tested.**
 - How far it reads ahead. On generated documents, it measures no text past the first place that
   settles whether a group fits.
-- Its speed, and very deep documents. test/scale.stet prints a million parts or comments in many
-  shapes, and test/repeats.stet prints generated ones, without comments, at a width of 80 and with
-  no limit. Their time limits catch quadratic time but not a small slowdown.
+- Its speed, and very deep documents. test/scale.stet prints a million parts, comments or spaces in
+  many shapes, and test/repeats.stet prints generated ones, without comments, at a width of 80 and
+  with no limit. Their time limits catch quadratic time but not a small slowdown.
 - How many spans an annotation has in a document with comments, and which whitespace they cover.
+- That the spaces before a comment and between its words never end a line.
 - That comments line up, and that a wrapped one fills its lines. placing.stet builds those from
   alignment and groups, but no law says what they then look like.
 - `spans_at`, and the shapes that combinators.stet builds. The laws hold of whatever those build,
