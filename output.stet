@@ -69,7 +69,6 @@ fn Layout.rest_is_blank(edit self) -> Bool {
 
   loop {
     decreases @printer.remaining().size
-    invariant identical(@unread(), (old self).unread())
 
     proof last_held_settles_it(@held.items(), @printer.remaining())
     match @held.last() {

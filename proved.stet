@@ -277,6 +277,8 @@ pub proof fn annotations_never_affect_the_layout(a: Doc<Int>, b: Doc<Int>, paper
   text_ignores_annotations(layout_of(a.tokens(), paper.width, paper.measure), paper.measure)
   placing_ignores_annotations(b.tokens())
   events_ignore_annotations(placed(b.tokens()), Page {}, paper.width, paper.measure)
+
+  // As for the first document, the text depends only on the bare events.
   text_ignores_annotations(layout_of(b.tokens(), paper.width, paper.measure), paper.measure)
 }
 
