@@ -143,33 +143,33 @@ thousands of groups overflow a page that's thousands of columns wide. A trailing
 line, and needs no search.
 
 ## What's proved
-placing.stet and rules.stet state the layout plainly. The events of `layout`, the text of `render`,
-and the text and spans of `render_annotated` are proved to be exactly that. The laws in proved.stet,
-comment_laws.stet and space_laws.stet follow from it.
-- At every width, your text comes out complete and in order, and so do the annotations of a document
-  with no comments. Only whitespace, conditional text and repeated markers vary. A newline inside
-  `text` comes out as it is, with no indentation after it.
+`layout`, `render` and `render_annotated` are proved to give exactly the layout that placing.stet
+and rules.stet define. These laws are proved of that layout, at every width. They're in proved.stet,
+comment_laws.stet and space_laws.stet.
+- Your text comes out complete and in order, and so do the annotations of a document with no
+  comments. Only whitespace, conditional text and repeated markers vary. A newline inside `text`
+  comes out as it is, with no indentation after it.
+- A group with a `hard_line`, a newline or a comment's break in it always breaks. Any other is flat
+  exactly when its line can then end within the width, counting dropped spaces but not comments. So
+  only a comment can overflow a flat group's line.
 - A flat `line` prints its space exactly when text or a comment follows it on its line. Dropping
   spaces moves no line break, and takes nothing from the text but spaces at the ends of lines.
-- In a document with no comments, no line ends with a space unless a line of one of your texts or
-  conditional texts does.
-- At every width, each comment comes out once, in order, just before the break that it waits for or
-  at the end. Nothing follows it on its line.
+- The printer leaves no space of its own at the end of a line. This law only covers documents that
+  have no comments, and no text or conditional text with a space at its end or before a newline. One
+  `text("x = ")` anywhere puts a document outside it.
+- Each comment comes out once, in order, just before the break that it waits for or at the end.
+  Nothing follows it on its line. This law takes a wrapped comment as a whole.
 - Each text and comment is inside exactly the annotations that you wrote around it, in that order.
-- Every group that you write is flat exactly when its line can then end within the width, and only a
-  comment can overflow that line. One with a `hard_line`, a newline or a comment's break in it
-  always breaks. as_written.stet states this with all groups in place, so it covers those that are
-  dropped as having no choice.
-- Adding or removing annotations never changes the rendered text or the other events, and they come
-  out properly nested. Each `:begin` has a span, whose bytes are just what's printed up to its
-  `:end`.
+- Annotations come out properly nested. Each `:begin` has a span, whose bytes are just what's
+  printed up to its `:end`.
+- Adding or removing annotations never changes the rendered text or the other events.
 - Regrouping a concatenation, at any depth, never changes the events.
 - Rendering ends, if your measure does.
 
 **Where the proofs stop.** They're checked here for `Int` annotations and the default measure, whose
-widths are taken as right. A line's width is the sum of its pieces'. If a claim of yours relies on
-one of the package's, Stet proves that again for your own types and measure. They cover calls that
-return, and don't show that a call won't panic.
+widths are taken as right. A line's width is taken to be the sum of its pieces' widths. The proofs
+cover calls that return, and don't show that a call won't panic. If a claim of yours relies on one
+of the package's, Stet proves that again for your own types and measure.
 
 **Checked at run time.** A measurement below 0 or above 2^56 panics, and so does a newline in
 `if_broken`, `comment` or a marker, and an empty marker. Indexes and overflow are checked too, so it
@@ -182,9 +182,9 @@ panics if the nesting, or the total width of all the text, passes the limit of a
   many shapes, and test/repeats.stet prints generated ones, without comments, at a width of 80 and
   with no limit. Their time limits catch quadratic time but not a small slowdown.
 - How many spans an annotation has in a document with comments, and which whitespace they cover.
-- That the spaces before a comment and between its words never end a line.
-- That comments line up, and that a wrapped one fills its lines. placing.stet builds those from
-  alignment and groups, but no law says what they then look like.
+- That no space of the printer's ends a line, in the documents that the law above leaves out.
+- That comments line up, and that a wrapped one has all of its words, a marker on each line and as
+  many words as fit. placing.stet defines how they're built, but no law checks that definition.
 - `spans_at`, and the shapes that combinators.stet builds. The laws hold of whatever those build,
   but it's only tested that annotating or regrouping their arguments leaves the layout alone.
 - That another program can add the package, run the examples above and pass its own proofs.
