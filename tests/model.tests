@@ -6,8 +6,8 @@ import pretty { Annotated, Span }
 import random
 import unicode
 import ./shapes {
-  Shape, Width, busy_shape, doc_of, fully_annotated, is_break, is_comment, marker, prose_of,
-  rewritten, with_comments, with_gaps,
+  Shape, Width, busy_shape, doc_of, fully_annotated, is_break, is_comment, leaves_of, marker,
+  prose_of, rewritten, with_comments, with_gaps,
 }
 
 // These stand for a space of indentation and a flat line's space until the end, so that they can be
@@ -100,14 +100,6 @@ fn lines_of(comment: Shape, room: Int) -> List<Text> {
 
 fn has_awaited_break(leaves: [Shape]) -> Bool {
   leaves.find_where(is_comment) is some(first) and leaves[first..].any(is_break)
-}
-
-fn leaves_of(shape: Shape) -> List<Shape> {
-  match shape {
-    :concat(parts) => parts.flat_map(part => leaves_of(part))
-    :nest(_, inner) | :align(inner) | :group(inner) | :annotate(_, inner) => leaves_of(inner)
-    else => [shape]
-  }
 }
 
 fn Model.fits(edit self, state: State) -> Bool {

@@ -68,6 +68,14 @@ pub fn rewritten(shape: Shape, change: fn(Shape) -> Shape) -> Shape {
   change(rebuilt)
 }
 
+pub fn leaves_of(shape: Shape) -> List<Shape> {
+  match shape {
+    :concat(parts) => parts.flat_map(part => leaves_of(part))
+    :nest(_, inner) | :align(inner) | :group(inner) | :annotate(_, inner) => leaves_of(inner)
+    else => [shape]
+  }
+}
+
 pub fn is_comment(shape: Shape) -> Bool {
   shape is :comment(_) | :wrapped_comment(_) and shape is not :comment(:blank)
 }
