@@ -30,6 +30,8 @@
     That changes nothing else: it still counts toward fitting and alignment, lines break in the same
     places, and no span is added, removed or reordered.
 13. Plain text, annotated text and events all describe the same output.
+14. Adding items that hold only comments to a list leaves its text and commas just as they are when
+    it breaks without them.
 
 ## Other rules
 - "Fits" counts the group on one line, and whatever has to follow it on that line. Later groups on
@@ -46,7 +48,11 @@
 - Indentation stops at the left margin, but nesting by -2 and then by 2 still cancels out.
 - An annotation that covers nothing still comes out, as an empty span. One that begins a line
   begins after the indentation.
-- An empty part keeps its separators in `join`, `spread`, `fill` and `comma_list`.
+- An empty part keeps its separators in `join`, `spread`, `fill` and `comma_list`. A part of only
+  comments keeps them too, except in `comma_list`.
+- A space, a newline in text, or either side of conditional text makes a list's item an element.
+- A list's item of only comments still prints its own lines and nesting, so a hard line before or
+  after its comments leaves a blank line.
 - Lines end with LF, and none is added at the end of the output.
 - With a measure whose space is wider than 1, `render` rounds alignment down to whole spaces.
 - A flat `line`'s space stays before a comment, which still gets its own space.

@@ -92,6 +92,10 @@ connect(
 - The annotations around a comment cover it where it lands, and not the text that it waited past.
   So one that begins or ends while a comment waits may come out as several spans, each with its own
   `:begin` and `:end`. One around just a comment has one span, which is exactly that comment.
+- An item of a `comma_list` isn't an element if it has a comment, and no text or conditional text
+  but empty strings. It starts a line of its own, breaks the list and gets no comma. A trailing
+  comma goes after the last element, before any such items. Every other item is an element, even an
+  empty one.
 
 ## Output
 | Call | What it returns |

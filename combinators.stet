@@ -41,6 +41,7 @@ pub fn bracket<A: Owned>(open: Doc<A>, body: Doc<A>, close: Doc<A>, spaces: Int 
 }
 
 // Prints `[a, b]` if that fits, and otherwise one item on each line. An empty list never breaks.
+// An item with a comment and no text isn't an element, so it has a line of its own and no comma.
 pub fn comma_list<A: Owned>(
   open: Str,
   items: [Doc<A>],
@@ -50,11 +51,27 @@ pub fn comma_list<A: Owned>(
 ) -> Doc<A> {
   if items.is_empty() { return concat([text(open), text(close)]) }
 
-  body: Doc<A> = join(items, concat([text(","), line()]))
-  bracket(
-    text(open),
-    if trailing_comma { concat([body, if_broken(",")]) } else { body },
-    text(close),
-    spaces,
-  )
+  last_element = items.find_last_where(item => is_element(item))
+  comma: Doc<A> = text(",")
+  gap: Doc<A> = line()
+  var body = List<Doc<A>>()
+  for at, item in items {
+    if at > 0 { body.push(gap) }
+    body.push(item)
+    if at == last_element {
+      if trailing_comma { body.push(if_broken(",")) }
+    } else if is_element(item) {
+      body.push(comma)
+    }
+  }
+
+  // One of the bracket's lines comes after each item, so a comment in any of them breaks it.
+  bracket(text(open), concat(body), text(close), spaces)
+}
+
+fn is_element<A: Owned>(item: Doc<A>) -> Bool {
+  claim result == (has_text(item.tokens()) or not has_comment(item.tokens()))
+
+  proof outline_is_true(item.tree.value, [], 1, false)
+  item.outline.has_text or not item.outline.has_comment()
 }

@@ -1,5 +1,6 @@
-// How a document's comments lie among its possible breaks. It's kept as the document is built, so
-// that nothing has to read through a group to tell whether a comment breaks it.
+// How a document's comments lie among its possible breaks, and whether it has any text. It's kept
+// as the document is built, so that nothing has to read through a group to tell whether a comment
+// breaks it, or through a list's item to tell whether it's an element.
 
 pub data Outline {
   has_break: Bool = false,
@@ -7,6 +8,8 @@ pub data Outline {
   has_awaited_break: Bool = false,
   // Whether a comment has no break after it.
   ends_waiting: Bool = false,
+  // Whether any text, or either side of any conditional text, isn't empty.
+  has_text: Bool = false,
 }
 
 // The outline of this document and then another.
@@ -15,6 +18,7 @@ pub fn Outline.followed_by(self, next: Outline) -> Outline {
     has_break: @has_break or next.has_break,
     has_awaited_break: @has_awaited_break or next.must_break(@ends_waiting),
     ends_waiting: next.waits_after(@ends_waiting),
+    has_text: @has_text or next.has_text,
   }
 }
 

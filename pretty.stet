@@ -9,7 +9,10 @@ import ./outline { Outline }
 import ./printer
 import ./ruler { Ruler }
 import ./rules
-import ./tree { Line, Token, Tree, outline_of, outline_of_all, tokens_of, tokens_of_all }
+import ./tree {
+  Line, Token, Tree, has_comment, has_text, outline_is_true, outline_of, outline_of_all, tokens_of,
+  tokens_of_all,
+}
 
 // A document, whose annotations have the type A. It never changes, and a copy shares its memory.
 pub type Doc<A: Owned = ()> {
@@ -39,13 +42,19 @@ spec fn has_forced_line<A: Owned>(tokens: [Token<A>]) -> Bool {
   any token in tokens { token is :line(:hard | :verbatim | :end_of_code) }
 }
 
-fn Doc.of_text(content: Str) -> Doc<A> { Doc { tree: Frozen.of(:text(content)), choice: :nothing } }
+fn Doc.of_text(content: Str) -> Doc<A> {
+  Doc {
+    tree: Frozen.of(:text(content)),
+    choice: :nothing,
+    outline: Outline { has_text: not content.is_empty() },
+  }
+}
 
 fn Doc.of_line(kind: Line) -> Doc<A> {
   Doc {
     tree: Frozen.of(:line(kind)),
     choice: if kind.is_forced { :must_break } else { :flat_or_broken },
-    outline: Outline { has_break: kind.takes_comments },
+    outline: Outline { has_break: kind.takes_comments, has_text: kind is :verbatim },
   }
 }
 
@@ -110,7 +119,11 @@ pub fn if_broken<A: Owned>(broken: Str, flat: Str = "") -> Doc<A> {
   claim identical(result.tokens(), [:conditional(broken, flat)])
   claim result.choice is :flat_or_broken
 
-  Doc { tree: Frozen.of(:conditional(broken, flat)), choice: :flat_or_broken }
+  Doc {
+    tree: Frozen.of(:conditional(broken, flat)),
+    choice: :flat_or_broken,
+    outline: Outline { has_text: not (broken.is_empty() and flat.is_empty()) },
+  }
 }
 
 // A line comment, such as "// why", which is printed as it is. It waits for the first `line`,

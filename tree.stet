@@ -69,6 +69,17 @@ pub spec fn has_comment<A: Owned>(tokens: [Token<A>]) -> Bool {
   any token in tokens { token is :comment(_, _) }
 }
 
+// A verbatim line is a newline in the user's text.
+pub spec fn has_text<A: Owned>(tokens: [Token<A>]) -> Bool {
+  any token in tokens {
+    match token {
+      :text(text) => text.size > 0
+      :conditional(broken, flat) => broken.size + flat.size > 0
+      else => token is :line(:verbatim)
+    }
+  }
+}
+
 pub spec fn is_break<A: Owned>(token: Token<A>) -> Bool { token is :line(:space | :soft | :hard) }
 
 // Whether a comment is waiting after a token, given whether one was before it.
@@ -87,8 +98,9 @@ pub spec fn lands_within<A: Owned>(tokens: [Token<A>], depth: Int, is_waiting: B
 
 pub spec fn outline_of<A: Owned>(tree: Tree<A>) -> Outline {
   match tree {
-    :text(_) | :conditional(_, _) => Outline {}
-    :line(line) => Outline { has_break: line.takes_comments }
+    :text(text) => Outline { has_text: not text.is_empty() }
+    :conditional(broken, flat) => Outline { has_text: not (broken.is_empty() and flat.is_empty()) }
+    :line(line) => Outline { has_break: line.takes_comments, has_text: line is :verbatim }
     :comment(_, _) => Outline { ends_waiting: true }
     :sequence(trees) => outline_of_all(trees)
     :indented(_, inner) | :annotated(_, inner) => outline_of(inner.value)

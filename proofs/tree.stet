@@ -48,6 +48,7 @@ spec fn is_outline<A: Owned>(
   is_waiting: Bool,
 ) -> Bool {
   outline.has_comment() == has_comment(tokens)
+    and outline.has_text == has_text(tokens)
     and lands_within(tokens + rest, depth, is_waiting)
       == (outline.must_break(is_waiting)
         or lands_within(rest, depth, outline.waits_after(is_waiting)))

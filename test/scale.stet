@@ -111,6 +111,7 @@ fn main() {
   if spans.size != count { fail WrongSpans { count: spans.size } }
 
   check_comments()
+  check_comment_items()
   check_spaces()
 }
 
@@ -150,6 +151,25 @@ fn check_comments() {
     4 * count,
     count + 1,
   )
+}
+
+// These would be quadratic if a list read through its items, or looked ahead from each one for an
+// element. That would happen as it's built, so the time limit is on building too.
+fn check_comment_items() {
+  x: Doc<Int> = text("x")
+  note: Doc<Int> = comment("#")
+  (long, nested, only_comments) = tasks.isolated(
+    limits: tasks.Limits { cpu: :total(time_limit) },
+    () => (
+      comma_list("[", [x] + List.filled(count, note), "]", trailing_comma: true),
+      wrapped(x, doc => comma_list("[", [note, doc], "]", 0, trailing_comma: true)),
+      wrapped(note, doc => comma_list("", [doc], "", 0, trailing_comma: true)),
+    ),
+  )
+
+  check("comments after a list's last element", long, 80, 4 * count + 8, count + 3)
+  check("a comment in each nested list", nested, 80, 7 * count + 1, 3 * count + 1)
+  check("nested lists with no text", only_comments, 80, 2 * count + 1, 2 * count + 1)
 }
 
 // These would be quadratic if each space looked through the others for the end of its line.
