@@ -5,6 +5,7 @@ pub module
 part combinators, output
 
 import unicode
+import ./line_ends { is_safe_comment }
 import ./outline { Outline }
 import ./printer
 import ./ruler { Ruler }
@@ -22,6 +23,7 @@ pub type Doc<A: Owned = ()> {
 }
   claim (@choice is :must_break) == has_forced_line(tokens_of(@tree.value))
   claim @outline == outline_of(@tree.value)
+  claim has_safe_comments(tokens_of(@tree.value))
 
 // What a group around a document would have to decide.
 internal type Choice =
@@ -40,6 +42,12 @@ internal spec fn joined_tokens<A: Owned>(parts: [Doc<A>]) -> [Token<A>] {
 
 spec fn has_forced_line<A: Owned>(tokens: [Token<A>]) -> Bool {
   any token in tokens { token is :line(:hard | :verbatim | :end_of_code) }
+}
+
+spec fn has_safe_comments<A: Owned>(tokens: [Token<A>]) -> Bool {
+  every token in tokens {
+    if token is :comment(marker, prose) { is_safe_comment(marker, prose) }
+  }
 }
 
 fn Doc.of_text(content: Str) -> Doc<A> {
@@ -166,6 +174,7 @@ pub fn concat<A: Owned>(parts: [Doc<A>]) -> Doc<A> {
 proof fn joining_trees<A: Owned>(parts: [Doc<A>]) {
   claim identical(tokens_of_all(parts.map(part => part.tree)), joined_tokens(parts))
   claim has_forced_line(joined_tokens(parts)) == parts.any(part => part.choice is :must_break)
+  claim has_safe_comments(joined_tokens(parts))
 
   if not parts.is_empty() { joining_trees(parts[1..]) }
 }
