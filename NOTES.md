@@ -32,6 +32,7 @@
 13. Plain text, annotated text and events all describe the same output.
 14. Adding items that hold only comments to a list leaves its text and commas just as they are when
     it breaks without them.
+15. No LF, CR, U+0085, U+2028 or U+2029 that I put in a comment ever reaches the output.
 
 ## Other rules
 - "Fits" counts the group on one line, and whatever has to follow it on that line. Later groups on
@@ -60,4 +61,3 @@
   and its break. The line break between two comments is covered by those around both.
 - An annotation around a comment leaves no empty span where it was written, unless it also holds
   conditional text that prints nothing, or an annotation that covers nothing.
-- Only LF counts as a newline in a marker or a kept comment, as it does in text.

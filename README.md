@@ -89,6 +89,9 @@ connect(
   each get a line, in the first one's column.
 - Each line of a wrapped comment has as many words as fit, and at least one. With no words, its
   marker prints alone. `comment("")` is the empty document.
+- LF, CR, U+0085, U+2028 and U+2029 are *line ends*, since each ends a comment in some language. One
+  anywhere in a kept comment or a marker panics. In the prose of a wrapped comment or a `paragraph`,
+  they separate words as ASCII whitespace does, but a no-break space is part of a word.
 - The annotations around a comment cover it where it lands, and not the text that it waited past.
   So one that begins or ends while a comment waits may come out as several spans, each with its own
   `:begin` and `:end`. One around just a comment has one span, which is exactly that comment.
@@ -163,6 +166,8 @@ comment_laws.stet and space_laws.stet.
   `text("x = ")` anywhere puts a document outside it.
 - Each comment comes out once, in order, just before the break that it waits for or at the end.
   Nothing follows it on its line. This law takes a wrapped comment as a whole.
+- No line end that you put in a comment is printed: none is in its marker or in any of its words.
+  For a kept comment or a marker, that's because it's checked on every call.
 - Each text and comment is inside exactly the annotations that you wrote around it, in that order.
 - Annotations come out properly nested. Each `:begin` has a span, whose bytes are just what's
   printed up to its `:end`.
@@ -175,9 +180,10 @@ widths are taken as right. A line's width is taken to be the sum of its pieces' 
 cover calls that return, and don't show that a call won't panic. If a claim of yours relies on one
 of the package's, Stet proves that again for your own types and measure.
 
-**Checked at run time.** A measurement below 0 or above 2^56 panics, and so does a newline in
-`if_broken`, `comment` or a marker, and an empty marker. Indexes and overflow are checked too, so it
-panics if the nesting, or the total width of all the text, passes the limit of an Int.
+**Checked at run time.** A measurement below 0 or above 2^56 panics, and so does an LF in
+`if_broken`, a line end in `comment` or a marker, and an empty marker. Indexes and overflow are
+checked too, so it panics if the nesting, or the total width of all the text, passes the limit of an
+Int.
 
 **Only tested.**
 - How far it reads ahead. On generated documents, it measures no text past the first place that
@@ -188,7 +194,8 @@ panics if the nesting, or the total width of all the text, passes the limit of a
 - How many spans an annotation has in a document with comments, and which whitespace they cover.
 - That no space of the printer's ends a line, in the documents that the law above leaves out.
 - That comments line up, and that a wrapped one has all of its words, a marker on each line and as
-  many words as fit. placing.stet defines how they're built, but no law checks that definition.
+  many words as fit. placing.stet defines how they're built, but no law checks that.
+- That prose is split into words at each line end, and not at a no-break space.
 - `spans_at`, and the shapes that combinators.stet builds. The laws hold of whatever those build,
   but it's only tested that annotating or regrouping their arguments leaves the layout alone.
 - That another program can add the package, run the examples above and pass its own proofs.

@@ -56,7 +56,7 @@ spec fn written(recipe: Recipe) -> [Token<Int>] {
     :soft_line => [:line(:soft)]
     :hard_line => [:line(:hard)]
     :comment(content) => if content.is_empty() { [] } else { [:comment(content, "")] }
-    :wrapped_comment(marker, prose) => [:comment(marker, prose)]
+    :wrapped_comment(marker, prose) => [:comment(marker, with_ascii_gaps(prose))]
     :concat(parts) => all_written(parts)
     :nest(spaces, inner) => [:indent(:by(spaces))] + written(inner) + [:end_indent]
     :align(inner) => [:indent(:to_column)] + written(inner) + [:end_indent]

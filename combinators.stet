@@ -28,8 +28,11 @@ pub fn fill<A: Owned>(parts: [Doc<A>]) -> Doc<A> {
   concat(filled)
 }
 
-// Wraps prose. Each run of ASCII whitespace between two words becomes a space or a line break.
-pub fn paragraph<A: Owned>(prose: Str) -> Doc<A> { fill(prose.words().map(word => text<A>(word))) }
+// Wraps prose. Each run of ASCII whitespace, U+0085, U+2028 and U+2029 between two words becomes a
+// space or a line break.
+pub fn paragraph<A: Owned>(prose: Str) -> Doc<A> {
+  fill(with_ascii_gaps(prose).words().map(word => text<A>(word)))
+}
 
 // Indents the lines that start inside `doc` by `spaces` from the column where it begins.
 pub fn hang<A: Owned>(spaces: Int, doc: Doc<A>) -> Doc<A> { align(nest(spaces, doc)) }

@@ -76,6 +76,20 @@ spec fn comments_end_lines(pieces: [Piece]) -> Bool {
   }
 }
 
+// Nor does a comment end early. None of the text that it's spelled out as has a line end in it.
+pub proof fn a_comment_never_prints_a_line_end(doc: Doc<Int>, marker: Str, prose: Str) {
+  require any token in doc.tokens() { identical(token, :comment(marker, prose)) }
+  claim has_only_one_line_text(spelled<Int>([:comment(marker, prose)]))
+
+  words_are_spelled_as_they_are(marker, prose.word_list(), true)
+}
+
+spec fn has_only_one_line_text(tokens: [Token<Int>]) -> Bool {
+  every token in tokens {
+    if token is :text(text) | :marker(text) { is_one_line(text) }
+  }
+}
+
 // No comment or text is lost or repeated, and neither passes another of its kind.
 pub proof fn nothing_is_lost_or_repeated(doc: Doc<Int>) {
   spec written = pieces_of(doc.tokens(), [])

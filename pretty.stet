@@ -5,7 +5,7 @@ pub module
 part combinators, output
 
 import unicode
-import ./line_ends { is_safe_comment }
+import ./line_ends { has_line_end, is_safe_comment, with_ascii_gaps }
 import ./outline { Outline }
 import ./printer
 import ./ruler { Ruler }
@@ -136,9 +136,10 @@ pub fn if_broken<A: Owned>(broken: Str, flat: Str = "") -> Doc<A> {
 
 // A line comment, such as "// why", which is printed as it is. It waits for the first `line`,
 // `soft_line` or `hard_line` after it, which then always breaks, along with every group around that
-// line. It never counts toward whether a group fits.
+// line. It never counts toward whether a group fits. It can't have a line end in it, which is an
+// LF, CR, U+0085, U+2028 or U+2029.
 pub fn comment<A: Owned>(content: Str) -> Doc<A> {
-  require not content.has('\n')
+  require not has_line_end(content)
   claim identical(result.tokens(), if content.is_empty() { [] } else { [:comment(content, "")] })
   claim result.choice is :nothing
 
@@ -146,13 +147,15 @@ pub fn comment<A: Owned>(content: Str) -> Doc<A> {
 }
 
 // A line comment that waits as `comment` does, and whose prose is wrapped as a paragraph is. Each
-// of its lines has `marker`, in the same column, and then at least one word.
+// of its lines has `marker`, in the same column, and then at least one word. The marker can't have
+// a line end in it.
 pub fn wrapped_comment<A: Owned>(marker: Str, prose: Str) -> Doc<A> {
-  require not marker.is_empty(), not marker.has('\n')
-  claim identical(result.tokens(), [:comment(marker, prose)]) and result.choice is :nothing
+  require not marker.is_empty(), not has_line_end(marker)
+  claim identical(result.tokens(), [:comment(marker, with_ascii_gaps(prose))])
+    and result.choice is :nothing
 
   Doc {
-    tree: Frozen.of(:comment(marker, prose)),
+    tree: Frozen.of(:comment(marker, with_ascii_gaps(prose))),
     choice: :nothing,
     outline: Outline { ends_waiting: true },
   }

@@ -11,6 +11,7 @@ part proofs/recipes
 part proofs/spaces
 part space_laws
 
+import ./line_ends { is_one_line, with_ascii_gaps }
 import ./placing {
   Wait, covers_comment, crossing, kept, landing, moved, placed, released, spelled, spelled_words,
   wait_after,

@@ -274,3 +274,10 @@ spec fn waiting_after(piece: Piece, waiting: [Piece]) -> [Piece] {
   if piece.token is not :comment(_, _) { return waiting }
   waiting + [Piece { token: :line(if waiting.is_empty() { :end_of_code } else { :hard }) }, piece]
 }
+
+proof fn words_are_spelled_as_they_are(marker: Str, words: [List<u8>], is_first: Bool) {
+  require is_one_line(marker), every word in words { is_one_line(word) }
+  claim has_only_one_line_text(spelled_words<Int>(marker, words, is_first))
+
+  if not words.is_empty() { words_are_spelled_as_they_are(marker, words[1..], false) }
+}

@@ -132,6 +132,14 @@ fn check_comments() {
 
   prose = "x ".repeat(count)
   check("a long wrapped comment", wrapped_comment("#", prose), 81, 82 * count / 40 - 1, count / 40)
+  broken_prose = "x\u{85}\u{2028}\u{2029}".repeat(count)
+  check(
+    "the same, with line ends",
+    wrapped_comment("#", broken_prose),
+    81,
+    82 * count / 40 - 1,
+    count / 40,
+  )
   check("a long marker", wrapped_comment("#".repeat(count), prose), Int.max_value(), 3 * count, 1)
 
   // These would be quadratic if each comment began all of its annotations again.
