@@ -55,16 +55,14 @@ pub fn comma_list<A: Owned>(
   if items.is_empty() { return concat([text(open), text(close)]) }
 
   last_element = items.find_last_where(item => is_element(item))
-  comma: Doc<A> = text(",")
   gap: Doc<A> = line()
+  comma_and_gap: Doc<A> = concat([text(","), gap])
   var body = List<Doc<A>>()
   for at, item in items {
-    if at > 0 { body.push(gap) }
     body.push(item)
-    if at == last_element {
-      if trailing_comma { body.push(if_broken(",")) }
-    } else if is_element(item) {
-      body.push(comma)
+    if at == last_element and trailing_comma { body.push(if_broken(",")) }
+    if at < items.size - 1 {
+      body.push(if is_element(item) and at != last_element { comma_and_gap } else { gap })
     }
   }
 
