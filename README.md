@@ -83,8 +83,8 @@ connect(
 ```
 - That break is always taken, and every group around it breaks. Other groups decide as usual, and a
   comment never counts toward whether one fits.
-- A newline inside `text` isn't such a break, so a comment never lands in a string literal. With no
-  break left, the comment ends the output.
+- A newline inside `text` isn't such a break, so a comment waits past it. With no break left, the
+  comment ends the output.
 - One space goes before a comment, unless its line has no text. Several that wait for one break
   each get a line, in the first one's column.
 - Each line of a wrapped comment has as many words as fit, and at least one. With no words, its
@@ -99,6 +99,38 @@ connect(
   but empty strings. It starts a line of its own, breaks the list and gets no comma. A trailing
   comma goes after the last element, before any such items. Every other item is an element, even an
   empty one.
+
+### Where a comment isn't safe
+The printer can't know your language's syntax. It only promises that a comment lands at the next
+break, and not that a comment is allowed there. A shell script, for example, has two traps.
+- **A here-document.** A comment that's written before its body waits past the terminator, as in
+  `EOF # c`. That no longer ends the here-document, so the rest of the script becomes text.
+- **A line continuation.** A comment lands after `if_broken(" \\")`, as in `echo a \ # c`. The line
+  is no longer continued, so the next argument runs as a command.
+
+To avoid both, put the comment and a hard line before the statement.
+
+```stet
+import local/pretty { Doc, comment, concat, group, hard_line, if_broken, line, text }
+
+fn commented(note: Str, statement: Doc) -> Doc { concat([comment(note), hard_line(), statement]) }
+
+fn main() {
+  here_document: Doc = text("cat <<EOF\nbody\nEOF")
+  command: Doc = group(concat([text("echo a"), if_broken(" \\"), line(), text("pwd")]))
+  Console.print(commented("# a here-document", here_document).render(8))
+  Console.print(commented("# one command", command).render(8))
+}
+```
+```text
+# a here-document
+cat <<EOF
+body
+EOF
+# one command
+echo a \
+pwd
+```
 
 ## Output
 | Call | What it returns |

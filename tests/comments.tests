@@ -2,8 +2,10 @@ import pretty {
   Doc, comma_list, comment, concat, fill, group, hard_line, if_broken, line, nest, soft_line, text,
   wrapped_comment,
 }
+import random
 import sim
 import tasks
+import ./shapes { Width, busy_shape, doc_of }
 
 fn shown(parts: [Doc], width: Int = 80) -> Text { concat(parts).render(width) }
 fn pair(first: Str, second: Str) -> Doc { group(concat([text(first), line(), text(second)])) }
@@ -46,6 +48,31 @@ test "a comment never lands inside text" {
     hard_line(),
     text("t"),
   ]) == "s = \"p\nq\"; // raw\nt"
+}
+
+// README.md warns of these two traps, and gives the way round in the next test.
+test "a comment lands at the next break, even after a here-document or a line continuation" {
+  expect shown([text("cat <<EOF"), comment("# c"), text("\nbody\nEOF"), hard_line(), text("ls")])
+    == "cat <<EOF\nbody\nEOF # c\nls"
+
+  command: Doc = concat([text("echo a"), comment("# c"), if_broken(" \\"), line(), text("pwd")])
+  expect shown([group(command)]) == "echo a \\ # c\npwd"
+}
+
+test "a comment and a hard line before a statement leave it whole" {
+  command: Doc = group(concat([text("echo a"), if_broken(" \\"), line(), text("pwd")]))
+  expect shown([comment("# c"), hard_line(), command]) == "# c\necho a pwd"
+  expect shown([comment("# c"), hard_line(), command], 8) == "# c\necho a \\\npwd"
+}
+
+test "a comment and a hard line before any document leave it as it prints alone" (
+  seed: u32,
+  width: Width,
+) {
+  var rng = random.new(seed)
+  statement = doc_of(busy_shape(edit rng))
+  commented: Doc<Int> = concat([comment("# c"), hard_line(), statement])
+  expect commented.render(width) == "# c\n{statement.render(width)}"
 }
 
 test "a group around a comment, but not around its break, may stay flat" {
