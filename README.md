@@ -46,6 +46,29 @@ buy(
 A line that's outside every group breaks. Layout is greedy, so it may use more lines than it has
 to, and text that can't break still overflows. Documents never change, and are cheap to reuse.
 
+## Annotating a phrase
+`paragraph` drops the whitespace at both of its ends, since prose often ends in a newline that means
+nothing. So two paragraphs side by side run their words together. Put `group(line())` between them,
+and they wrap exactly as one paragraph of all their words does.
+
+```stet
+import local/pretty { Doc, annotate, group, join, line, paragraph }
+
+fn main() {
+  phrase: Doc<Int> = annotate(1, paragraph("this term"))
+  doc: Doc<Int> = join([paragraph("see "), phrase, paragraph(" for more")], group(line()))
+  Console.print(doc.render(80))
+  Console.print(doc.render(10))
+}
+```
+```text
+see this term for more
+see this
+term for
+more
+```
+Leave out a paragraph that has no words, or the lines on both sides of it will each print.
+
 ## Spaces at the ends of lines
 The printer never leaves a space of its own at the end of a line, even the last one. A flat `line`'s
 space is dropped if no text or comment follows it on its line, and a line that's left with nothing

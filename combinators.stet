@@ -29,7 +29,8 @@ pub fn fill<A: Owned>(parts: [Doc<A>]) -> Doc<A> {
 }
 
 // Wraps prose. Each run of ASCII whitespace, U+0085, U+2028 and U+2029 between two words becomes a
-// space or a line break.
+// space or a line break. Any at its ends is dropped, so put `group(line())` between two paragraphs
+// to keep their words apart.
 pub fn paragraph<A: Owned>(prose: Str) -> Doc<A> {
   fill(with_ascii_gaps(prose).words().map(word => text<A>(word)))
 }

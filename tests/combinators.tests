@@ -1,8 +1,9 @@
 import pretty {
-  Doc, bracket, comma_list, concat, empty, fill, group, hang, hard_line, if_broken, join, paragraph,
-  spread, text,
+  Doc, Span, annotate, bracket, comma_list, concat, empty, fill, group, hang, hard_line, if_broken,
+  join, line, paragraph, spread, text,
 }
-import ./shapes { Shape, Width, doc_of }
+import random
+import ./shapes { Shape, Width, busy_shape, doc_of, with_comments }
 
 fn words(all: Str) -> List<Doc> { all.words().map(word => text(word)) }
 
@@ -23,6 +24,26 @@ test "a paragraph has as many words on each line as fit" {
   expect doc.render(7) == "one two\nthree a\ninterminable\nb"
   expect doc.render(6) == "one\ntwo\nthree\na\ninterminable\nb"
   expect paragraph(" ").render(6) == ""
+}
+
+test "whitespace at a paragraph's ends is dropped, even beside another" {
+  doc: Doc =
+    concat([paragraph("see "), annotate((), paragraph("this term")), paragraph(" for more\n")])
+  expect doc.render(80) == "seethis termfor more"
+}
+
+test "a group of a line keeps an annotated phrase apart from its neighbours" {
+  gap: Doc<Int> = group(line())
+  doc: Doc<Int> = concat([
+    paragraph("see "),
+    gap,
+    annotate(1, paragraph("this term")),
+    gap,
+    paragraph(" for more"),
+  ])
+  expect doc.render(80) == "see this term for more"
+  expect doc.render(10) == "see this\nterm for\nmore"
+  expect doc.render_annotated(each(80, 10)).spans == [Span { annotation: 1, start: 4, end: 13 }]
 }
 
 test "fill moves a part to a new line before it breaks it" {
@@ -84,6 +105,23 @@ test "a paragraph is wrapped as a plain loop wraps it" (lengths: List<Length>, w
   }
 
   expect paragraph(all.join(" \n")).render(width) == lines.join("\n")
+}
+
+test "paragraphs with a group of a line between them wrap as one, whatever is around them" {
+  var rng = random.new(each(0..200))
+  phrases = List.filled_by(1 + rng.below(4), _ => {
+    " {sample_words(List.filled_by(1 + rng.below(3), _ => Length(1 + rng.below(6)))).join(" ")}\n"
+  })
+
+  apart: Doc<Int> = join(phrases.map(phrase => annotate(1, paragraph<Int>(phrase))), group(line()))
+  whole: Doc<Int> = paragraph(phrases.join(""))
+  before = doc_of(with_comments(busy_shape(edit rng, 2), edit rng))
+  after = doc_of(with_comments(busy_shape(edit rng, 2), edit rng))
+  for width in -1..24 {
+    expect apart.render(width) == whole.render(width)
+    expect group(hang(1, concat([before, apart, after]))).render(width)
+      == group(hang(1, concat([before, whole, after]))).render(width)
+  }
 }
 
 test "a list has every item in order, on one line if it fits" (
