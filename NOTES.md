@@ -1,11 +1,7 @@
 # Notes
 
 ## Open questions about the spec
-- Should spaces that I wrote myself be dropped from the end of a line too, as in `text("a ")`? The
-  ticket on stray spaces says that a line's last spaces always go, but it doesn't name rules 1, 4
-  and 10, by which none of my text or comments is lost. Dropping them would also change a multi-line
-  string literal. So those rules win: spaces in text, conditional text, a kept comment or a marker
-  stay, and such a line still ends with them.
+None.
 
 ## Rules that must always hold
 1. Changing the width changes only whitespace and conditional text, which includes a wrapped
@@ -39,7 +35,11 @@
   the line may be flat or broken, whichever lets it fit. The slow search that this can take is
   accepted.
 - A newline inside text is part of that text, as in a multi-line string literal.
-- A tab has no width by default.
+- Spaces that I wrote in text, conditional text, a kept comment or a marker stay at a line's end.
+- In text and conditional text only LF is a newline. A CR there is text, so a flat `line`'s space
+  stays before a CR LF.
+- A tab has no width by default, and indentation is only spaces. So comments after a tab line up as
+  if it weren't there.
 - Each filled part is its own group.
 - A measurement above 2^56 panics, and so does nesting or a total width past the limit of an Int.
 - Text of mine that's only spaces, or has no width, is still text. So the indentation and the flat

@@ -251,6 +251,9 @@ Int.
 - That comments line up, and that a wrapped one has all of its words, a marker on each line and as
   many words as fit. placing.stet defines how they're built, but no law checks that.
 - That prose is split into words at each line end, and not at a no-break space.
+- Which of a list's items get commas, and that adding items of only comments changes none of a
+  broken list's text or commas. Telling those items from elements is proved.
+- That paragraphs with `group(line())` between them wrap as one.
 - `spans_at`, and the shapes that combinators.stet builds. The laws hold of whatever those build,
   but it's only tested that annotating or regrouping their arguments leaves the layout alone.
 - That another program can add the package, run the examples above and pass its own proofs.

@@ -101,6 +101,10 @@ test "no space goes before a comment on a line with no text" {
   expect shown([group(line()), comment("# a")]) == "  # a"
 }
 
+test "a tab has no width, and comments after one are lined up with spaces" {
+  expect shown([text("\ta;"), wrapped_comment("//", "one two")], 9) == "\ta; // one\n   // two"
+}
+
 test "an empty comment is the empty document" {
   expect shown([group(concat([text("x"), comment(""), line(), text("y")]))]) == "x y"
 }
