@@ -24,9 +24,9 @@ fn check(name: Str, doc: Doc<Int>, width: Int, bytes: Int, lines: Int) {
   if found.bytes != bytes or found.lines != lines { fail found }
 }
 
-fn wrapped(core: Doc<Int>, wrap: fn(Doc<Int>) -> Doc<Int>) -> Doc<Int> {
+fn wrapped(core: Doc<Int>, wrap: fn(Doc<Int>) -> Doc<Int>, depth: Int = count) -> Doc<Int> {
   var doc = core
-  for _ in 0..count { doc = wrap(doc) }
+  for _ in 0..depth { doc = wrap(doc) }
   doc
 }
 
@@ -166,18 +166,19 @@ fn check_comments() {
 fn check_comment_items() {
   x: Doc<Int> = text("x")
   note: Doc<Int> = comment("#")
+  depth = 100_000
   (long, nested, only_comments) = tasks.isolated(
     limits: tasks.Limits { cpu: :total(time_limit) },
     () => (
       comma_list("[", [x] + List.filled(count, note), "]", trailing_comma: true),
-      wrapped(x, doc => comma_list("[", [note, doc], "]", 0, trailing_comma: true)),
-      wrapped(note, doc => comma_list("", [doc], "", 0, trailing_comma: true)),
+      wrapped(x, doc => comma_list("[", [note, doc], "]", 0, trailing_comma: true), depth),
+      wrapped(note, doc => comma_list("", [doc], "", 0, trailing_comma: true), depth),
     ),
   )
 
   check("comments after a list's last element", long, 80, 4 * count + 8, count + 3)
-  check("a comment in each nested list", nested, 80, 7 * count + 1, 3 * count + 1)
-  check("nested lists with no text", only_comments, 80, 2 * count + 1, 2 * count + 1)
+  check("a comment in each nested list", nested, 80, 7 * depth + 1, 3 * depth + 1)
+  check("nested lists with no text", only_comments, 80, 2 * depth + 1, 2 * depth + 1)
 }
 
 // These would be quadratic if each space looked through the others for the end of its line.
