@@ -83,6 +83,32 @@ test "an annotation around just a comment has one span, whatever else prints not
   expect tagged(concat([doc, text("x"), doc]), 80) == "x <a><b># c</b></a>\n  <a><b># c</b></a>"
 }
 
+test "conditional text that prints nothing leaves an empty span beside a comment's" {
+  x: Doc<Int> = text("x")
+  conditional: Doc<Int> = annotate(1, concat([if_broken("", ""), comment("// c")]))
+  split = concat([conditional, x]).render_annotated(80)
+  expect split.text == "x // c"
+  expect split.spans
+    == [Span { annotation: 1, start: 0, end: 0 }, Span { annotation: 1, start: 2, end: 6 }]
+
+  plain: Doc<Int> = annotate(1, concat([text(""), comment("// c")]))
+  whole = concat([plain, x]).render_annotated(80)
+  expect whole.text == "x // c"
+  expect whole.spans == [Span { annotation: 1, start: 2, end: 6 }]
+}
+
+test "only an annotation around two comments covers the line break between them" {
+  notes: Doc<Int> = concat([annotate(2, comment("# a")), annotate(3, comment("# b"))])
+  doc: Doc<Int> = concat([text("x"), annotate(1, notes)])
+  shown = doc.render_annotated(80)
+  expect shown.text == "x # a\n  # b"
+  expect shown.spans == [
+    Span { annotation: 1, start: 2, end: 11 },
+    Span { annotation: 2, start: 2, end: 5 },
+    Span { annotation: 3, start: 8, end: 11 },
+  ]
+}
+
 test "an annotation around a wrapped comment has one span for all of its lines" {
   doc: Doc<Text> = concat([annotate("a", wrapped_comment("#", "b c")), text("x"), line()])
   expect tagged(doc, 0) == "x <a># b\n  # c</a>\n"

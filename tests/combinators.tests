@@ -1,6 +1,6 @@
 import pretty {
-  Doc, Span, annotate, bracket, comma_list, concat, empty, fill, group, hang, hard_line, if_broken,
-  join, line, paragraph, spread, text,
+  Doc, Span, annotate, bracket, comma_list, comment, concat, empty, fill, group, hang, hard_line,
+  if_broken, join, line, paragraph, spread, text,
 }
 import random
 import ./shapes { Shape, Width, busy_shape, doc_of, with_comments }
@@ -75,6 +75,13 @@ test "an empty part keeps its separators" {
   expect join(parts, text("+")).render(80) == "a++b"
   expect spread(parts).render(80) == "a  b"
   expect fill(parts).render(80) == "a  b"
+}
+
+test "a part of only a comment keeps its separators" {
+  parts: List<Doc> = [text("a"), comment("// c"), text("b")]
+  expect join(parts, text("+")).render(80) == "a++b // c"
+  expect spread(parts).render(80) == "a\n// c\nb"
+  expect fill(parts).render(80) == "a  // c\nb"
 }
 
 test "a list has its trailing comma only when it breaks" {

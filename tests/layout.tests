@@ -30,6 +30,14 @@ test "negative nesting outdents, as far as the margin" {
   expect shown(nest(-4, nest(5, two_lines()))) == "a\n b"
 }
 
+test "nesting may reach the limit of an Int, and panics when it's rendered past that" {
+  expect nest(Int.max_value(), text("a")).render(80) == "a"
+
+  too_deep: Doc = nest(Int.max_value(), nest(1, text("a")))
+  sim.allow_panics(1)
+  expect tasks.isolated(() => too_deep.render(80)) fails tasks.StopReport { .. }
+}
+
 test "alignment indents to the column where it begins" {
   expect shown(nest(9, concat([text("f("), align(two_lines())]))) == "f(a\n  b"
   expect shown(concat([text("f("), align(nest(1, two_lines()))])) == "f(a\n   b"
@@ -45,6 +53,12 @@ fn pair(first: Str, second: Str) -> Doc { group(concat([text(first), line(), tex
 test "a group is flat exactly when it fits" {
   expect shown(pair("ab", "cd"), each(5, 6, Int.max_value())) == "ab cd"
   expect shown(pair("ab", "cd"), each(4, 0, Int.min_value())) == "ab\ncd"
+}
+
+test "a group that starts past the width breaks, even if it has no width when flat" {
+  doc: Doc = concat([text("abcd"), group(if_broken("!"))])
+  expect doc.render(4) == "abcd"
+  expect doc.render(3) == "abcd!"
 }
 
 test "a soft line leaves nothing in a flat group" {

@@ -36,6 +36,11 @@ test "lines, groups, annotations and empty text don't make comments an element" 
   expect listed(items, false) == "[\n  a // x\n  // y\n  // z\n]"
 }
 
+test "a hard line beside an item's comment leaves a blank line" {
+  expect listed([concat([comment("// c"), hard_line()]), text("a")]) == "[\n  // c\n\n  a\n]"
+  expect listed([concat([hard_line(), comment("// c")]), text("a")]) == "[\n\n  // c\n  a\n]"
+}
+
 test "an empty item with no comment is still an element" {
   expect listed([text("a"), empty(), comment(""), text("b")]) == "[a, , , b]"
 }

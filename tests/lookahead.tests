@@ -65,3 +65,10 @@ test "a comment breaks a group that's too large ever to read" {
   for _ in 0..100 { doc = comma_list("[", [doc, doc], "]") }
   expect beginning(doc, Int.max_value(), 5, size_unless_too_far) == "[\n[\n["
 }
+
+test "a layout that has ended gives no event, however often it's asked" {
+  doc: Doc = text("a")
+  var events = doc.layout(80)
+  expect events.next() is some(:text("a"))
+  for _ in 0..3 { expect events.next() is none }
+}

@@ -55,6 +55,13 @@ test "nesting is in spaces, however wide they measure" {
   expect doc.render(80, scaled(_, each(0, 1, 7))) == "a\n  b"
 }
 
+test "an event's indentation is in the measure's units, or in spaces if those have no width" {
+  doc = nest(2, concat([text("a"), hard_line(), text("b")]))
+  expect doc.layout(80, scaled(_, 4)).any(event => event is :new_line(8))
+  expect doc.layout(80, scaled(_, 0)).any(event => event is :new_line(2))
+  expect doc.render(80, scaled(_, each(4, 0))) == "a\n  b"
+}
+
 test "scaling the measure and the width together changes nothing" (seed: u32, width: Width) {
   var rng = random.new(seed)
   code = busy_shape(edit rng)
@@ -66,6 +73,16 @@ test "scaling the measure and the width together changes nothing" (seed: u32, wi
 test "a negative measurement is refused" {
   sim.allow_panics(1)
   expect tasks.isolated(() => pair("a", "b").render(80, scaled(_, -1))) fails tasks.StopReport {
+    ..,
+  }
+}
+
+test "a measurement may be 2^56, and no more" {
+  doc: Doc = text("a")
+  expect doc.render(80, scaled(_, 1 << 56)) == "a"
+
+  sim.allow_panics(1)
+  expect tasks.isolated(() => doc.render(80, scaled(_, (1 << 56) + 1))) fails tasks.StopReport {
     ..,
   }
 }
