@@ -74,6 +74,6 @@ pub fn comma_list<A: Owned>(
 fn is_element<A: Owned>(item: Doc<A>) -> Bool {
   claim result == (has_text(item.tokens()) or not has_comment(item.tokens()))
 
-  proof outline_is_true(item.tree.value, [], 1, false)
-  item.outline.has_text or not item.outline.has_comment()
+  proof summary_is_true(item.root.tree.value, [], 1, false)
+  item.root.summary.has_text or not item.root.summary.has_comment()
 }

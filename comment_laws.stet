@@ -57,7 +57,7 @@ pub proof fn comments_land_at_their_breaks_in_their_own_annotations(doc: Doc<Int
     in_landing_order(pieces_of(doc.tokens(), []), []),
   )
 
-  tree_is_balanced(doc.tree.value, [], [])
+  tree_is_balanced(doc.root.tree.value, [], [])
   keeping_leaves_pieces(doc.tokens(), false, 0, [])
   moving_leaves_pieces(kept(doc.tokens(), false, 0), Wait<Int> {})
 }

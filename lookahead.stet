@@ -14,10 +14,9 @@ part proofs/lookahead
 import ./bounds { Bounds }
 import ./placer { Placer }
 import ./placing { placed }
-import ./pretty { Doc }
 import ./ruler { Ruler }
 import ./rules { columns_needed, token_width }
-import ./tree { Token }
+import ./tree { Root, Token }
 
 // A token, and its width in a flat group and in a broken one.
 pub data Measured<A: Owned> { token: Token<A>, flat: Int, broken: Int }
@@ -86,11 +85,11 @@ pub type Lookahead<A: Owned> {
 // A position, and the column that the line would have reached there.
 type Place { at: Int, column: Int }
 
-pub fn Lookahead.new(doc: Doc<A>, width: Int, take ruler: Ruler) -> Lookahead<A> {
-  claim identical(result.remaining(), placed(doc.tokens()))
+pub fn Lookahead.new(root: Root<A>, width: Int, take ruler: Ruler) -> Lookahead<A> {
+  claim identical(result.remaining(), placed(root.tokens()))
   claim result.width == width and identical(result.ruler, old ruler)
 
-  Lookahead { source: Placer.new(doc), width, ruler, all: proof_only(placed(doc.tokens())) }
+  Lookahead { source: Placer.new(root), width, ruler, all: proof_only(placed(root.tokens())) }
 }
 
 // The tokens that `peek` has yet to return.

@@ -104,7 +104,7 @@ pub fn Doc.layout(
 ) -> Layout<A> {
   claim identical(result.remaining(), rules.layout_of(@tokens(), width, old measure))
 
-  Layout { printer: printer.Printer.new(self, width, Ruler.new(measure)) }
+  Layout { printer: printer.Printer.new(@root, width, Ruler.new(measure)) }
 }
 
 // Returns the document as plain text, with no newline added at the end. Indentation is rounded

@@ -9,8 +9,7 @@ import ./placing {
   Wait, crossing, kept, landing, moved, placed, released, spelled, spelled_words, wait_after,
   wait_after_end,
 }
-import ./pretty { Doc }
-import ./tree { Token, Walk, outline_is_true }
+import ./tree { Root, Token, Walk, summary_is_true }
 
 pub type Placer<A: Owned> {
   walk: Walk<A>,
@@ -35,11 +34,11 @@ pub type Placer<A: Owned> {
   claim 0 <= @shown_depth <= @open.size
   claim @held.is_empty() or 0 <= @shared_depth <= @held_depth <= @open.size
 
-pub fn Placer.new(doc: Doc<A>) -> Placer<A> {
-  claim identical(result.remaining(), placed(doc.tokens()))
+pub fn Placer.new(root: Root<A>) -> Placer<A> {
+  claim identical(result.remaining(), placed(root.tokens()))
 
-  proof outline_is_true(doc.tree.value, [], 1, false)
-  Placer { walk: Walk.new(doc.tree.value), has_comments: doc.outline.has_comment() }
+  proof summary_is_true(root.tree.value, [], 1, false)
+  Placer { walk: Walk.new(root), has_comments: root.summary.has_comment() }
 }
 
 pub spec fn Placer.remaining(self) -> [Token<A>] {
@@ -123,7 +122,7 @@ pub fn Placer.is_finished(self) -> Bool {
 // False for both ends of a group that a comment lands in, since a broken group is the same as none.
 fn Placer.keeps(edit self, token: Token<A>) -> Bool {
   if token is :group {
-    if @walk.latest_group.must_break(not @held.is_empty()) { return false }
+    if @walk.latest_group.has_landing(not @held.is_empty()) { return false }
     @kept_groups += 1
   } else if token is :end_group {
     if @kept_groups == 0 { return false }

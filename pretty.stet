@@ -6,42 +6,32 @@ part combinators, output
 
 import unicode
 import ./line_ends { has_line_end, is_safe_comment, with_ascii_gaps }
-import ./outline { Outline }
 import ./printer
 import ./ruler { Ruler }
 import ./rules
+import ./summary { Choice }
 import ./tree {
-  Line, Token, Tree, has_comment, has_text, outline_is_true, outline_of, outline_of_all, tokens_of,
-  tokens_of_all,
+  Line, Root, Token, has_comment, has_forced_line, has_text, summary_is_true, summary_of_all,
+  tokens_of, tokens_of_all,
 }
 
 // A document, whose annotations have the type A. It never changes, and a copy shares its memory.
-pub type Doc<A: Owned = ()> {
-  internal readonly tree: Frozen<Tree<A>>,
-  internal readonly choice: Choice,
-  internal readonly outline: Outline = Outline {},
-}
-  claim (@choice is :must_break) == has_forced_line(tokens_of(@tree.value))
-  claim @outline == outline_of(@tree.value)
-  claim has_safe_comments(tokens_of(@tree.value))
+pub type Doc<A: Owned = ()> { internal readonly root: Root<A> }
+  claim @root.summary.has_forced_line == has_forced_line(@root.tokens())
+  claim has_safe_comments(@root.tokens())
 
-// What a group around a document would have to decide.
-internal type Choice =
-  // Nothing, since any lines and conditional text belong to groups inside it.
-  | nothing
-  | flat_or_broken
-  // Nothing, since it has a forced line.
-  | must_break
+internal fn Doc.choice(self) -> Choice { @root.summary.choice() }
 
 // What the claims know a document by. rules.stet says how tokens are laid out.
-internal spec fn Doc.tokens(self) -> [Token<A>] { tokens_of(@tree.value) }
+internal spec fn Doc.tokens(self) -> [Token<A>] { @root.tokens() }
 
 internal spec fn joined_tokens<A: Owned>(parts: [Doc<A>]) -> [Token<A>] {
   if parts.is_empty() { [] } else { parts[0].tokens() + joined_tokens(parts[1..]) }
 }
 
-spec fn has_forced_line<A: Owned>(tokens: [Token<A>]) -> Bool {
-  any token in tokens { token is :line(:hard | :verbatim | :end_of_code) }
+spec fn choice_of_all<A: Owned>(parts: [Doc<A>]) -> Choice {
+  if parts.any(part => part.choice() is :must_break) { return :must_break }
+  if parts.any(part => part.choice() is :flat_or_broken) { :flat_or_broken } else { :nothing }
 }
 
 spec fn has_safe_comments<A: Owned>(tokens: [Token<A>]) -> Bool {
@@ -50,34 +40,21 @@ spec fn has_safe_comments<A: Owned>(tokens: [Token<A>]) -> Bool {
   }
 }
 
-fn Doc.of_text(content: Str) -> Doc<A> {
-  Doc {
-    tree: Frozen.of(:text(content)),
-    choice: :nothing,
-    outline: Outline { has_text: not content.is_empty() },
-  }
-}
-
-fn Doc.of_line(kind: Line) -> Doc<A> {
-  Doc {
-    tree: Frozen.of(:line(kind)),
-    choice: if kind.is_forced { :must_break } else { :flat_or_broken },
-    outline: Outline { has_break: kind.takes_comments, has_text: kind is :verbatim },
-  }
-}
+fn Doc.of_text(content: Str) -> Doc<A> { Doc { root: Root.text(content) } }
+fn Doc.of_line(kind: Line) -> Doc<A> { Doc { root: Root.line(kind) } }
 
 // Prints nothing.
 pub fn empty<A: Owned>() -> Doc<A> {
-  claim result.tokens().is_empty() and result.choice is :nothing
+  claim result.tokens().is_empty() and result.choice() is :nothing
 
-  Doc { tree: Frozen.of(:sequence([])), choice: :nothing }
+  concat<A>([])
 }
 
 // Prints `content` exactly as it is. A newline in it starts a line with no indentation, and breaks
 // every group around it.
 pub fn text<A: Owned>(content: Str) -> Doc<A> {
   claim identical(result.tokens(), rules.tokens_of_text<A>(content))
-  claim result.choice == if content.has('\n') { :must_break } else { :nothing }
+  claim result.choice() == if content.has('\n') { :must_break } else { :nothing }
 
   if not content.has('\n') { return Doc.of_text(content) }
 
@@ -102,14 +79,14 @@ pub fn text<A: Owned>(content: Str) -> Doc<A> {
 // A space if its group stays on one line, and otherwise a line break. The space is dropped if no
 // text or comment follows it on its line, but it still counts toward fitting and alignment.
 pub fn line<A: Owned>() -> Doc<A> {
-  claim identical(result.tokens(), [:line(:space)]) and result.choice is :flat_or_broken
+  claim identical(result.tokens(), [:line(:space)]) and result.choice() is :flat_or_broken
 
   Doc.of_line(:space)
 }
 
 // Nothing if its group stays on one line, and otherwise a line break.
 pub fn soft_line<A: Owned>() -> Doc<A> {
-  claim identical(result.tokens(), [:line(:soft)]) and result.choice is :flat_or_broken
+  claim identical(result.tokens(), [:line(:soft)]) and result.choice() is :flat_or_broken
 
   Doc.of_line(:soft)
 }
@@ -125,13 +102,9 @@ pub fn hard_line<A: Owned>() -> Doc<A> {
 pub fn if_broken<A: Owned>(broken: Str, flat: Str = "") -> Doc<A> {
   require not broken.has('\n'), not flat.has('\n')
   claim identical(result.tokens(), [:conditional(broken, flat)])
-  claim result.choice is :flat_or_broken
+  claim result.choice() is :flat_or_broken
 
-  Doc {
-    tree: Frozen.of(:conditional(broken, flat)),
-    choice: :flat_or_broken,
-    outline: Outline { has_text: not (broken.is_empty() and flat.is_empty()) },
-  }
+  Doc { root: Root.conditional(broken, flat) }
 }
 
 // A line comment, such as "// why", which is printed as it is. It waits for the first `line`,
@@ -141,7 +114,7 @@ pub fn if_broken<A: Owned>(broken: Str, flat: Str = "") -> Doc<A> {
 pub fn comment<A: Owned>(content: Str) -> Doc<A> {
   require not has_line_end(content)
   claim identical(result.tokens(), if content.is_empty() { [] } else { [:comment(content, "")] })
-  claim result.choice is :nothing
+  claim result.choice() is :nothing
 
   if content.is_empty() { empty() } else { wrapped_comment(content, "") }
 }
@@ -152,31 +125,24 @@ pub fn comment<A: Owned>(content: Str) -> Doc<A> {
 pub fn wrapped_comment<A: Owned>(marker: Str, prose: Str) -> Doc<A> {
   require not marker.is_empty(), not has_line_end(marker)
   claim identical(result.tokens(), [:comment(marker, with_ascii_gaps(prose))])
-    and result.choice is :nothing
+    and result.choice() is :nothing
 
-  Doc {
-    tree: Frozen.of(:comment(marker, with_ascii_gaps(prose))),
-    choice: :nothing,
-    outline: Outline { ends_waiting: true },
-  }
+  Doc { root: Root.comment(marker, with_ascii_gaps(prose)) }
 }
 
 // Prints the parts one after another.
 pub fn concat<A: Owned>(parts: [Doc<A>]) -> Doc<A> {
   claim identical(result.tokens(), joined_tokens(parts))
-  claim result.choice == choice_of_all(parts)
+  claim result.choice() == choice_of_all(parts)
 
   proof joining_trees(parts)
-  Doc {
-    tree: Frozen.of(:sequence(parts.map(part => part.tree))),
-    choice: choice_of_all(parts),
-    outline: joined_outline(parts),
-  }
+  Doc { root: Root.sequence(parts, part => part.root) }
 }
 
 proof fn joining_trees<A: Owned>(parts: [Doc<A>]) {
-  claim identical(tokens_of_all(parts.map(part => part.tree)), joined_tokens(parts))
-  claim has_forced_line(joined_tokens(parts)) == parts.any(part => part.choice is :must_break)
+  claim identical(tokens_of_all(parts.map(part => part.root.tree)), joined_tokens(parts))
+  claim has_forced_line(joined_tokens(parts)) == parts.any(part => part.choice() is :must_break)
+  claim summary_of_all(parts.map(part => part.root.tree)).choice() == choice_of_all(parts)
   claim has_safe_comments(joined_tokens(parts))
 
   if not parts.is_empty() { joining_trees(parts[1..]) }
@@ -186,67 +152,42 @@ proof fn joining_splits<A: Owned>(first: [Doc<A>], second: [Doc<A>]) {
   claim identical(joined_tokens(first + second), joined_tokens(first) + joined_tokens(second))
 }
 
-fn choice_of_all<A: Owned>(parts: [Doc<A>]) -> Choice {
-  if parts.any(part => part.choice is :must_break) { return :must_break }
-  if parts.any(part => part.choice is :flat_or_broken) { :flat_or_broken } else { :nothing }
-}
-
-fn joined_outline<A: Owned>(parts: [Doc<A>]) -> Outline {
-  claim result == outline_of_all(parts.map(part => part.tree))
-
-  var outline = Outline {}
-  for part in reverse parts { outline = part.outline.followed_by(outline) }
-
-  outline
-}
-
 // Indents the lines that start inside `doc` by `spaces` more. A negative number indents them less.
 pub fn nest<A: Owned>(spaces: Int, doc: Doc<A>) -> Doc<A> {
   claim identical(result.tokens(), [:indent(:by(spaces))] + doc.tokens() + [:end_indent])
-  claim result.choice == doc.choice
+  claim result.choice() == doc.choice()
 
-  Doc {
-    tree: Frozen.of(:indented(:by(spaces), doc.tree)),
-    choice: doc.choice,
-    outline: doc.outline,
-  }
+  Doc { root: doc.root.indented(:by(spaces)) }
 }
 
 // Indents the lines that start inside `doc` to the column where it begins.
 pub fn align<A: Owned>(doc: Doc<A>) -> Doc<A> {
   claim identical(result.tokens(), [:indent(:to_column)] + doc.tokens() + [:end_indent])
-  claim result.choice == doc.choice
+  claim result.choice() == doc.choice()
 
-  Doc { tree: Frozen.of(:indented(:to_column, doc.tree)), choice: doc.choice, outline: doc.outline }
+  Doc { root: doc.root.indented(:to_column) }
 }
 
 // Keeps `doc` on one line if it fits there, along with whatever has to follow it on that line.
 // Otherwise all of its own lines break, and each group inside it decides for itself. Whatever is
 // outside every group counts as broken.
 pub fn group<A: Owned>(doc: Doc<A>) -> Doc<A> {
-  claim if doc.choice is :flat_or_broken {
-    identical(result.tokens(), [:group] + doc.tokens() + [:end_group]) and result.choice is :nothing
+  claim if doc.choice() is :flat_or_broken {
+    identical(result.tokens(), [:group] + doc.tokens() + [:end_group])
+      and result.choice() is :nothing
   } else {
     identical(result, doc)
   }
 
   // A group that has to break is the same as none. So is one with nothing of its own to decide,
   // since if it fits on one line, then so does each group inside it. proved.stet has the law.
-  if doc.choice is :flat_or_broken {
-    Doc { tree: Frozen.of(:group(doc)), choice: :nothing, outline: doc.outline }
-  } else {
-    doc
-  }
+  if doc.choice() is :flat_or_broken { Doc { root: doc.root.grouped() } } else { doc }
 }
 
 // Attaches `annotation` to whatever `doc` prints. It has no effect on the layout.
 pub fn annotate<A: Owned>(take annotation: A, doc: Doc<A>) -> Doc<A> {
   claim identical(result.tokens(), [:begin(old annotation)] + doc.tokens() + [:end(old annotation)])
-  claim result.choice == doc.choice
+  claim result.choice() == doc.choice()
 
-  Doc {
-    tree: Frozen.of(:annotated(annotation, doc.tree)),
-    choice: doc.choice,
-    outline: doc.outline,
-  }
+  Doc { root: doc.root.annotated(annotation) }
 }

@@ -2,9 +2,9 @@
 
 import ./lookahead { Lookahead, Measured }
 import ./placing { placed }
-import ./pretty { Doc }
 import ./ruler { Ruler }
 import ./rules { Output, Page, output_of, page_after, printed }
+import ./tree { Root }
 
 pub type Event<A: Owned> =
   // Text to print, which is never empty and has no newline.
@@ -44,13 +44,13 @@ type Cursor {
   flat_depth: Int = 0,
 }
 
-pub fn Printer.new(doc: Doc<A>, width: Int, take ruler: Ruler) -> Printer<A> {
+pub fn Printer.new(root: Root<A>, width: Int, take ruler: Ruler) -> Printer<A> {
   claim identical(
     result.remaining(),
-    printed(placed(doc.tokens()), Page {}, width, old ruler.measure),
+    printed(placed(root.tokens()), Page {}, width, old ruler.measure),
   )
 
-  Printer { tokens: Lookahead.new(doc, width, ruler) }
+  Printer { tokens: Lookahead.new(root, width, ruler) }
 }
 
 pub spec fn Printer.remaining(self) -> [Output<A>] {

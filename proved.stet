@@ -17,14 +17,15 @@ import ./placing {
   wait_after,
 }
 import ./pretty {
-  Choice, Doc, align, annotate, comment, concat, empty, group, hard_line, if_broken, joined_tokens,
-  line, nest, soft_line, text, wrapped_comment,
+  Doc, align, annotate, comment, concat, empty, group, hard_line, if_broken, joined_tokens, line,
+  nest, soft_line, text, wrapped_comment,
 }
 import ./rules {
   Output, starts_blank, text_of, Page, columns_needed, extents_of, size_inside, size_of, is_flat_at,
   layout_of, output_of, page_after, printed, text_output, text_width, token_width, tokens_of_text,
   trimmed,
 }
+import ./summary { Choice }
 import ./tree {
   Token, Tree, has_comment, is_break, lands_within, tokens_of, tokens_of_all, waits_after,
 }
@@ -95,7 +96,7 @@ pub proof fn annotations_are_properly_nested(doc: Doc<Int>, paper: Paper) {
     are_nested(layout.remaining(), [])
   }
 
-  tree_is_balanced(doc.tree.value, [], [])
+  tree_is_balanced(doc.root.tree.value, [], [])
   placing_keeps_balance(doc.tokens())
   printing_follows_tokens(placed(doc.tokens()), Page {}, paper.width, paper.measure)
   printing_keeps_nesting(
@@ -208,7 +209,7 @@ spec fn first_line_width(outputs: [Output<Int>], measure: fn(Str) -> Int) -> Int
 
 // Two documents that nothing can tell apart, or that differ only in their annotations.
 spec fn are_alike(a: Doc<Int>, b: Doc<Int>, ignoring_annotations: Bool) -> Bool {
-  a.choice == b.choice
+  a.choice() == b.choice()
     and if ignoring_annotations {
       identical(bare_tokens(a.tokens()), bare_tokens(b.tokens()))
     } else {

@@ -2,8 +2,7 @@
 
 part proofs/tree
 
-import ./outline { Outline }
-import ./pretty { Doc }
+import ./summary { Summary }
 
 // A place where a line may end. The placer puts `end_of_code` before a line's comment, and the
 // groups before it take the line to end there.
@@ -26,8 +25,8 @@ pub type Tree<A: Owned> =
   | comment(Text, Text)
   | sequence(List<Frozen<Tree<A>>>)
   | indented(Indent, Frozen<Tree<A>>)
-  // This holds a whole document, whose claim vouches for its outline.
-  | group(Doc<A>)
+  // The summary is that of what's inside, so the placer needn't read it to see if a comment lands.
+  | group(Summary, Frozen<Tree<A>>)
   | annotated(A, Frozen<Tree<A>>)
 
 // Sequences leave no token of their own, so nothing after the walk can tell how they were grouped.
@@ -55,7 +54,7 @@ pub spec fn tokens_of<A: Owned>(tree: Tree<A>) -> [Token<A>] {
     :comment(marker, prose) => [:comment(marker, prose)]
     :sequence(trees) => tokens_of_all(trees)
     :indented(indent, inner) => [:indent(indent)] + tokens_of(inner.value) + [:end_indent]
-    :group(doc) => [:group] + tokens_of(doc.tree.value) + [:end_group]
+    :group(_, inner) => [:group] + tokens_of(inner.value) + [:end_group]
     :annotated(annotation, inner) =>
       [:begin(annotation)] + tokens_of(inner.value) + [:end(annotation)]
   }
@@ -67,6 +66,10 @@ pub spec fn tokens_of_all<A: Owned>(trees: [Frozen<Tree<A>>]) -> [Token<A>] {
 
 pub spec fn has_comment<A: Owned>(tokens: [Token<A>]) -> Bool {
   any token in tokens { token is :comment(_, _) }
+}
+
+pub spec fn has_forced_line<A: Owned>(tokens: [Token<A>]) -> Bool {
+  any token in tokens { token is :line(:hard | :verbatim | :end_of_code) }
 }
 
 // A verbatim line is a newline in the user's text.
@@ -96,37 +99,124 @@ pub spec fn lands_within<A: Owned>(tokens: [Token<A>], depth: Int, is_waiting: B
       or lands_within(tokens[1..], inner, waits_after(token, is_waiting)))
 }
 
-pub spec fn outline_of<A: Owned>(tree: Tree<A>) -> Outline {
+pub spec fn summary_of<A: Owned>(tree: Tree<A>) -> Summary {
   match tree {
-    :text(text) => Outline { has_text: not text.is_empty() }
-    :conditional(broken, flat) => Outline { has_text: not (broken.is_empty() and flat.is_empty()) }
-    :line(line) => Outline { has_break: line.takes_comments, has_text: line is :verbatim }
-    :comment(_, _) => Outline { ends_waiting: true }
-    :sequence(trees) => outline_of_all(trees)
-    :indented(_, inner) | :annotated(_, inner) => outline_of(inner.value)
-    :group(doc) => outline_of(doc.tree.value)
+    :text(text) => Summary { has_text: not text.is_empty() }
+    :conditional(broken, flat) => Summary {
+      has_undecided: true,
+      has_text: not (broken.is_empty() and flat.is_empty()),
+    }
+    :line(:space | :soft) => Summary { has_undecided: true, has_break: true }
+    :line(:hard) => Summary { has_forced_line: true, has_break: true }
+    :line(:verbatim) => Summary { has_forced_line: true, has_text: true }
+    :line(:end_of_code) => Summary { has_forced_line: true }
+    :comment(_, _) => Summary { ends_waiting: true }
+    :sequence(trees) => summary_of_all(trees)
+    :indented(_, inner) | :annotated(_, inner) => summary_of(inner.value)
+    :group(_, inner) => Summary { ..summary_of(inner.value), has_undecided: false }
   }
 }
 
-pub spec fn outline_of_all<A: Owned>(trees: [Frozen<Tree<A>>]) -> Outline {
-  if trees.is_empty() { return Outline {} }
-  outline_of(trees[0].value).followed_by(outline_of_all(trees[1..]))
+pub spec fn summary_of_all<A: Owned>(trees: [Frozen<Tree<A>>]) -> Summary {
+  if trees.is_empty() { return Summary {} }
+  summary_of(trees[0].value).followed_by(summary_of_all(trees[1..]))
+}
+
+// Whether each group holds the summary of what's inside it.
+pub spec fn has_true_summaries<A: Owned>(tree: Tree<A>) -> Bool {
+  match tree {
+    :text(_) | :conditional(_, _) | :line(_) | :comment(_, _) => true
+    :sequence(trees) => have_true_summaries(trees)
+    :indented(_, inner) | :annotated(_, inner) => has_true_summaries(inner.value)
+    :group(summary, inner) => summary == summary_of(inner.value) and has_true_summaries(inner.value)
+  }
+}
+
+pub spec fn have_true_summaries<A: Owned>(trees: [Frozen<Tree<A>>]) -> Bool {
+  trees.is_empty() or (has_true_summaries(trees[0].value) and have_true_summaries(trees[1..]))
+}
+
+// A whole tree, and its summary. The functions below are the only ways to build one.
+pub type Root<A: Owned> { pub readonly tree: Frozen<Tree<A>>, pub readonly summary: Summary }
+  claim @summary == summary_of(@tree.value)
+  claim has_true_summaries(@tree.value)
+
+pub spec fn Root.tokens(self) -> [Token<A>] { tokens_of(@tree.value) }
+
+pub fn Root.text(content: Str) -> Root<A> {
+  Root { tree: Frozen.of(:text(content)), summary: Summary { has_text: not content.is_empty() } }
+}
+
+pub fn Root.conditional(broken: Str, flat: Str) -> Root<A> {
+  has_text = not (broken.is_empty() and flat.is_empty())
+  summary = Summary { has_undecided: true, has_text }
+  Root { tree: Frozen.of(:conditional(broken, flat)), summary }
+}
+
+pub fn Root.line(line: Line) -> Root<A> {
+  summary = Summary {
+    has_forced_line: line.is_forced,
+    has_undecided: not line.is_forced,
+    has_break: line.takes_comments,
+    has_text: line is :verbatim,
+  }
+
+  Root { tree: Frozen.of(:line(line)), summary }
+}
+
+pub fn Root.comment(marker: Str, take prose: Text) -> Root<A> {
+  Root { tree: Frozen.of(:comment(marker, prose)), summary: Summary { ends_waiting: true } }
+}
+
+// This finds each part's root with `root_of`, so that its caller needn't make a list of them.
+pub fn Root.sequence<A: Owned, P>(parts: [P], root_of: pure fn(P) -> read Root<A>) -> Root<A> {
+  claim result.tree.value is :sequence(trees)
+    and identical(trees, parts.map(part => root_of(part).tree))
+
+  var summary = Summary {}
+  for at, part in reverse parts {
+    invariant summary == summary_of_all(parts[at..].map(each => root_of(each).tree))
+    invariant have_true_summaries(parts[at..].map(each => root_of(each).tree))
+
+    summary = root_of(part).summary.followed_by(summary)
+  }
+
+  Root { tree: Frozen.of(:sequence(parts.map(part => root_of(part).tree))), summary }
+}
+
+pub fn Root.indented(self, indent: Indent) -> Root<A> {
+  Root { tree: Frozen.of(:indented(indent, @tree)), summary: @summary }
+}
+
+pub fn Root.grouped(self) -> Root<A> {
+  summary = Summary { ..@summary, has_undecided: false }
+  Root { tree: Frozen.of(:group(@summary, @tree)), summary }
+}
+
+pub fn Root.annotated(self, take annotation: A) -> Root<A> {
+  Root { tree: Frozen.of(:annotated(annotation, @tree)), summary: @summary }
 }
 
 // The walk keeps its own stack, since a document can be deeper than the call stack allows.
 pub type Walk<A: Owned> {
   steps: List<Step<A>>,
-  // The outline of the last group that began.
-  pub readonly latest_group: Outline = Outline {},
+  // The summary of the last group that began.
+  pub readonly latest_group: Summary = Summary {},
 }
-  claim every step in @steps { step is not :emit(:group) }
+  claim every step in @steps {
+    match step {
+      :visit(tree) => has_true_summaries(tree)
+      :visit_all(trees) => have_true_summaries(trees)
+      :emit(token) => token is not :group
+    }
+  }
 
 type Step<A: Owned> = visit(read Tree<A>) | visit_all([Frozen<Tree<A>>]) | emit(Token<A>)
 
-pub fn Walk.new(tree: Tree<A>) -> Walk<A> {
-  claim identical(result.remaining(), tokens_of(tree))
+pub fn Walk.new(root: Root<A>) -> Walk<A> {
+  claim identical(result.remaining(), root.tokens())
 
-  Walk { steps: [:visit(tree)] }
+  Walk { steps: [:visit(root.tree.value)] }
 }
 
 pub fn Walk.next(edit self) -> Token<A>? {
@@ -137,7 +227,7 @@ pub fn Walk.next(edit self) -> Token<A>? {
   claim if result is none { @remaining().is_empty() }
   claim if result is some(:group) {
     every is_waiting: Bool {
-      @latest_group.must_break(is_waiting) == lands_within(@remaining(), 1, is_waiting)
+      @latest_group.has_landing(is_waiting) == lands_within(@remaining(), 1, is_waiting)
     }
   }
 
@@ -161,11 +251,11 @@ pub fn Walk.next(edit self) -> Token<A>? {
           @steps.extend([:emit(:end_indent), :visit(inner.value)])
           return :indent(indent)
         }
-        :group(doc) => {
-          proof outline_is_true(doc.tree.value, [:end_group] + @remaining(), 1, false)
-          proof outline_is_true(doc.tree.value, [:end_group] + @remaining(), 1, true)
-          @latest_group = doc.outline
-          @steps.extend([:emit(:end_group), :visit(doc.tree.value)])
+        :group(summary, inner) => {
+          proof summary_is_true(inner.value, [:end_group] + @remaining(), 1, false)
+          proof summary_is_true(inner.value, [:end_group] + @remaining(), 1, true)
+          @latest_group = summary
+          @steps.extend([:emit(:end_group), :visit(inner.value)])
           return :group
         }
         :annotated(annotation, inner) => {

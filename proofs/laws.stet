@@ -51,7 +51,7 @@ proof fn tree_is_balanced(tree: Tree<Int>, rest: [Token<Int>], open: [Int]) {
 
   if tree is :sequence(trees) { trees_are_balanced(trees, rest, open) }
   if tree is :indented(_, inner) { tree_is_balanced(inner.value, [:end_indent] + rest, open) }
-  if tree is :group(doc) { tree_is_balanced(doc.tree.value, [:end_group] + rest, open) }
+  if tree is :group(_, inner) { tree_is_balanced(inner.value, [:end_group] + rest, open) }
   if tree is :annotated(annotation, inner) {
     tree_is_balanced(inner.value, [:end(annotation)] + rest, [annotation] + open)
   }

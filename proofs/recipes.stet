@@ -47,7 +47,7 @@ spec fn plain_steps(tokens: [Token<Int>]) -> [Step] {
 }
 
 spec fn is_built_from(doc: Doc<Int>, steps: [Step], choice: Choice) -> Bool {
-  identical(doc.tokens(), kept_tokens(steps)) and doc.choice == choice
+  identical(doc.tokens(), kept_tokens(steps)) and doc.choice() == choice
 }
 
 proof fn steps_split(first: [Step], second: [Step]) {
@@ -118,8 +118,8 @@ proof fn joining_built_parts(docs: [Doc<Int>], parts: [Recipe]) {
   require docs.size == parts.size
   require every i, doc in docs { is_built_from(doc, steps_of(parts[i]), choice_of(parts[i])) }
   claim identical(joined_tokens(docs), kept_tokens(steps_of_parts(parts)))
-  claim (choice_of_parts(parts) is :must_break) == docs.any(doc => doc.choice is :must_break)
-  claim (choice_of_parts(parts) is not :nothing) == docs.any(doc => doc.choice is not :nothing)
+  claim (choice_of_parts(parts) is :must_break) == docs.any(doc => doc.choice() is :must_break)
+  claim (choice_of_parts(parts) is not :nothing) == docs.any(doc => doc.choice() is not :nothing)
 
   if not parts.is_empty() {
     steps_split(steps_of(parts[0]), steps_of_parts(parts[1..]))
