@@ -205,8 +205,8 @@ thousands of groups overflow a page that's thousands of columns wide. A trailing
 line, and needs no search.
 
 ## What's proved
-`layout`, `render` and `render_annotated` are proved to give exactly the layout that placing.stet
-and rules.stet define. These laws are proved of that layout, at every width. They're in proved.stet,
+`layout`, `render` and `render_annotated` are proved to give exactly the layout that definitions/
+defines. These laws are proved of that layout, at every width. They're in proved.stet,
 comment_laws.stet and space_laws.stet.
 - Your text comes out complete and in order, and so do the annotations of a document with no
   comments. Only whitespace, conditional text and repeated markers vary. A newline inside `text`
@@ -249,7 +249,7 @@ Int.
 - How many spans an annotation has in a document with comments, and which whitespace they cover.
 - That no space of the printer's ends a line, in the documents that the law above leaves out.
 - That comments line up, and that a wrapped one has all of its words, a marker on each line and as
-  many words as fit. placing.stet defines how they're built, but no law checks that.
+  many words as fit. definitions/ says how they're built, but no law checks that.
 - That prose is split into words at each line end, and not at a no-break space.
 - Which of a list's items get commas, and that adding items of only comments changes none of a
   broken list's text or commas. Telling those items from elements is proved.

@@ -5,12 +5,12 @@ pub module
 part combinators, output
 
 import unicode
-import ./line_ends { has_line_end, is_safe_comment, with_ascii_gaps }
-import ./printer
-import ./ruler { Ruler }
-import ./rules
-import ./summary { Choice }
-import ./tree {
+import ./definitions/rules
+import ./engine/line_ends { has_line_end, is_safe_comment, with_ascii_gaps }
+import ./engine/printer
+import ./engine/ruler { Ruler }
+import ./engine/summary { Choice }
+import ./engine/tree {
   Line, Root, Token, has_comment, has_forced_line, has_text, summary_is_true, summary_of_all,
   tokens_of, tokens_of_all,
 }
@@ -22,7 +22,7 @@ pub type Doc<A: Owned = ()> { internal readonly root: Root<A> }
 
 internal fn Doc.choice(self) -> Choice { @root.summary.choice() }
 
-// What the claims know a document by. rules.stet says how tokens are laid out.
+// What the claims know a document by. definitions/rules.stet says how tokens are laid out.
 internal spec fn Doc.tokens(self) -> [Token<A>] { @root.tokens() }
 
 internal spec fn joined_tokens<A: Owned>(parts: [Doc<A>]) -> [Token<A>] {

@@ -1,8 +1,8 @@
 // The laws that users rely on, stated about the real functions. This file is only here for its
 // proofs, and can't be imported.
 
-part as_written
 part comment_laws
+part definitions/as_written
 part proofs/bare
 part proofs/comments
 part proofs/groups
@@ -11,23 +11,23 @@ part proofs/recipes
 part proofs/spaces
 part space_laws
 
-import ./line_ends { is_one_line, with_ascii_gaps }
-import ./placing {
+import ./definitions/placing {
   Wait, covers_comment, crossing, kept, landing, moved, placed, released, spelled, spelled_words,
   wait_after,
+}
+import ./definitions/rules {
+  Output, Page, columns_needed, extents_of, is_flat_at, layout_of, output_of, page_after, printed,
+  size_inside, size_of, starts_blank, text_of, text_output, text_width, token_width, tokens_of_text,
+  trimmed,
+}
+import ./engine/line_ends { is_one_line, with_ascii_gaps }
+import ./engine/summary { Choice }
+import ./engine/tree {
+  Token, Tree, has_comment, is_break, lands_within, tokens_of, tokens_of_all, waits_after,
 }
 import ./pretty {
   Doc, align, annotate, comment, concat, empty, group, hard_line, if_broken, joined_tokens, line,
   nest, soft_line, text, wrapped_comment,
-}
-import ./rules {
-  Output, starts_blank, text_of, Page, columns_needed, extents_of, size_inside, size_of, is_flat_at,
-  layout_of, output_of, page_after, printed, text_output, text_width, token_width, tokens_of_text,
-  trimmed,
-}
-import ./summary { Choice }
-import ./tree {
-  Token, Tree, has_comment, is_break, lands_within, tokens_of, tokens_of_all, waits_after,
 }
 
 // Only a stored function can be passed on to `layout`.

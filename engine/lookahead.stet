@@ -11,11 +11,11 @@
 
 part proofs/lookahead
 
+import ../definitions/placing { placed }
+import ../definitions/rules { columns_needed, token_width }
 import ./bounds { Bounds }
 import ./placer { Placer }
-import ./placing { placed }
 import ./ruler { Ruler }
-import ./rules { columns_needed, token_width }
 import ./tree { Root, Token }
 
 // A token, and its width in a flat group and in a broken one.

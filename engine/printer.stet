@@ -1,9 +1,9 @@
 // Turns a document's tokens into the events of one layout.
 
+import ../definitions/placing { placed }
+import ../definitions/rules { Output, Page, output_of, page_after, printed }
 import ./lookahead { Lookahead, Measured }
-import ./placing { placed }
 import ./ruler { Ruler }
-import ./rules { Output, Page, output_of, page_after, printed }
 import ./tree { Root }
 
 pub type Event<A: Owned> =

@@ -1,6 +1,6 @@
 // Measures text with the user's function.
 
-import ./rules { text_width }
+import ../definitions/rules { text_width }
 
 pub type Ruler { pub readonly measure: fn(Str) -> Int, pub readonly space: Size }
   claim @space == text_width(" ", @measure)

@@ -5,7 +5,7 @@
 // has something there to cover. It's only split by the waits in which it begins and ends, so the
 // tokens that are added stay in proportion to the document.
 
-import ./placing {
+import ../definitions/placing {
   Wait, crossing, kept, landing, moved, placed, released, spelled, spelled_words, wait_after,
   wait_after_end,
 }

@@ -1,8 +1,8 @@
 // The rules of layout, stated plainly over a list of tokens. None of this runs. The printer and its
 // lookahead are proved to agree with it.
 
+import ../engine/tree { Token }
 import ./placing { placed }
-import ./tree { Token }
 
 // An event, with no limit on its indentation, or a flat line's space that has yet to be `trimmed`.
 pub spec type Output<A: Owned> = text(Str) | space | new_line(Int) | begin(read A) | end(read A)
