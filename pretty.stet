@@ -6,14 +6,15 @@ part combinators, output
 
 import unicode
 import ./definitions/rules
+import ./definitions/summaries { summary_of_all }
+import ./definitions/tokens { has_comment, has_forced_line, has_text, tokens_of_all }
 import ./engine/line_ends { has_line_end, is_safe_comment, with_ascii_gaps }
 import ./engine/printer
+import ./engine/proofs/summary_is_true { summary_is_true }
+import ./engine/root { Root }
 import ./engine/ruler { Ruler }
 import ./engine/summary { Choice }
-import ./engine/tree {
-  Line, Root, Token, has_comment, has_forced_line, has_text, summary_is_true, summary_of_all,
-  tokens_of, tokens_of_all,
-}
+import ./engine/tree { Line, Token }
 
 // A document, whose annotations have the type A. It never changes, and a copy shares its memory.
 pub type Doc<A: Owned = ()> { internal readonly root: Root<A> }

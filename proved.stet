@@ -20,11 +20,12 @@ import ./definitions/rules {
   size_inside, size_of, starts_blank, text_of, text_output, text_width, token_width, tokens_of_text,
   trimmed,
 }
+import ./definitions/tokens {
+  has_comment, is_break, lands_within, tokens_of, tokens_of_all, waits_after,
+}
 import ./engine/line_ends { is_one_line, with_ascii_gaps }
 import ./engine/summary { Choice }
-import ./engine/tree {
-  Token, Tree, has_comment, is_break, lands_within, tokens_of, tokens_of_all, waits_after,
-}
+import ./engine/tree { Token, Tree }
 import ./pretty {
   Doc, align, annotate, comment, concat, empty, group, hard_line, if_broken, joined_tokens, line,
   nest, soft_line, text, wrapped_comment,

@@ -1,7 +1,8 @@
 // The rules that place comments, over a list of tokens. None of this runs, and the placer is proved
 // to agree with it.
 
-import ../engine/tree { Token, has_comment, lands_within, waits_after }
+import ../engine/tree { Token }
+import ./tokens { has_comment, lands_within, waits_after }
 
 // The tokens that rules.stet lays out.
 pub spec fn placed<A: Owned>(tokens: [Token<A>]) -> [Token<A>] {

@@ -15,8 +15,9 @@ import ../definitions/placing { placed }
 import ../definitions/rules { columns_needed, token_width }
 import ./bounds { Bounds }
 import ./placer { Placer }
+import ./root { Root }
 import ./ruler { Ruler }
-import ./tree { Root, Token }
+import ./tree { Token }
 
 // A token, and its width in a flat group and in a broken one.
 pub data Measured<A: Owned> { token: Token<A>, flat: Int, broken: Int }

@@ -9,7 +9,10 @@ import ../definitions/placing {
   Wait, crossing, kept, landing, moved, placed, released, spelled, spelled_words, wait_after,
   wait_after_end,
 }
-import ./tree { Root, Token, Walk, summary_is_true }
+import ./proofs/summary_is_true { summary_is_true }
+import ./root { Root }
+import ./tree { Token }
+import ./walk { Walk }
 
 pub type Placer<A: Owned> {
   walk: Walk<A>,

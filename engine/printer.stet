@@ -3,8 +3,8 @@
 import ../definitions/placing { placed }
 import ../definitions/rules { Output, Page, output_of, page_after, printed }
 import ./lookahead { Lookahead, Measured }
+import ./root { Root }
 import ./ruler { Ruler }
-import ./tree { Root }
 
 pub type Event<A: Owned> =
   // Text to print, which is never empty and has no newline.

@@ -1,6 +1,11 @@
 // Shows that a tree's summary is true of its tokens.
 
-part of tree
+import ../../definitions/summaries { summary_of, summary_of_all }
+import ../../definitions/tokens {
+  has_comment, has_forced_line, has_text, lands_within, tokens_of, tokens_of_all,
+}
+import ../summary { Summary }
+import ../tree { Token, Tree }
 
 pub proof fn summary_is_true<A: Owned>(
   tree: Tree<A>,
