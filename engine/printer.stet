@@ -2,7 +2,8 @@
 
 import ../definitions/placing { placed }
 import ../definitions/rules { Output, Page, output_of, page_after, printed }
-import ./lookahead { Lookahead, Measured }
+import ./lookahead { Lookahead }
+import ./lookahead/queue { Measured }
 import ./root { Root }
 import ./ruler { Ruler }
 
@@ -54,7 +55,7 @@ pub fn Printer.new(root: Root<A>, width: Int, take ruler: Ruler) -> Printer<A> {
 }
 
 pub spec fn Printer.remaining(self) -> [Output<A>] {
-  printed(@tokens.remaining(), @cursor.page(), @tokens.width, @tokens.ruler.measure)
+  printed(@tokens.remaining(), @cursor.page(), @tokens.width, @tokens.queue.ruler.measure)
 }
 
 spec fn Cursor.page(self) -> Page {
@@ -82,7 +83,7 @@ pub fn Printer.next(edit self) -> Draft<A>? {
     is_flat =
       @cursor.flat_depth > 0 or (item.token is :group and @tokens.group_fits(@cursor.column))
     @tokens.advance()
-    if @cursor.print(item, is_flat, @tokens.ruler) is some(draft) { return draft }
+    if @cursor.print(item, is_flat, @tokens.queue.ruler) is some(draft) { return draft }
   }
 }
 
