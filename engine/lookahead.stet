@@ -1,12 +1,5 @@
 // Reads tokens ahead of the printer, only as far as it takes to tell whether a group fits.
 //
-// What's been read stays in a queue, with a running total of its width, as in Oppen's algorithm. So
-// each text is measured once, and a group that's nested in many others isn't scanned for each.
-//
-// What follows a group on its line is totaled in the same way, as far as the next *stop*. That's
-// a line, or conditional text with no line between it and the start of a group. Up to a stop, it
-// makes no difference which groups are flat, so only such text calls for a search.
-//
 // Later decisions go by bounds on what a search has read, and only search again to read further.
 
 part proofs/lookahead
@@ -14,7 +7,9 @@ part proofs/lookahead
 import ../definitions/placing { placed }
 import ../definitions/rules { columns_needed }
 import ./lookahead/bounds { Bounds }
+import ./lookahead/open_groups { OpenGroups }
 import ./lookahead/queue { Entry, Measured, Queue }
+import ./lookahead/stops { Stops }
 import ./proofs/positions {
   flat_total_at, flat_totals_grow, follows_new_group, group_end, groups_end, is_group_end,
   leave_inner_groups, needed_at, next_stop, pass_one_token, run_has_one_width, skip_flat_group,
@@ -26,34 +21,15 @@ import ./tree { Token }
 pub type Lookahead<A: Owned> {
   pub readonly width: Int,
   pub readonly queue: Queue<A>,
-  // Whether a group has begun since the last line that was read.
-  has_new_group: Bool = false,
-  // The positions of the groups whose ends haven't been read, outermost first.
-  open_groups: List<Int> = [],
-  // The positions of the ends of groups that have been read since the last stop.
-  recent_ends: List<Int> = [],
+  open_groups: OpenGroups = OpenGroups.new(),
+  stops: Stops = Stops.new(),
   // The position of the first token that was still unread after the last search.
   searched_to: Int = 0,
   // Bounds on the rest of the line from that position, from the one before it, and so on.
   bounds: List<Bounds> = [Bounds {}],
 }
-  claim every i, entry in @queue.entries {
-    if entry.link is :group_end(to) {
-      to < @queue.end() and is_group_end(@queue.all, @queue.start + i, to)
-    } else if entry.item.token is :group {
-      @open_groups.has(@queue.start + i)
-    }
-  }
-  claim every i, entry in @queue.entries {
-    if entry.link is :next_stop(to) {
-      @queue.start + i < to < @queue.end() and next_stop(@queue.all, @queue.start + i + 1) == to
-    } else if entry.item.token is :end_group {
-      @recent_ends.has(@queue.start + i)
-    }
-  }
-  claim are_open(@open_groups, @queue.all, @queue.end())
-  claim @has_new_group == follows_new_group(@queue.all, @queue.end())
-  claim are_recent(@recent_ends, @queue.all, @queue.end())
+  claim @open_groups.have_seen(@queue, @queue.end())
+  claim @stops.have_seen(@queue, @queue.end())
   claim @searched_to <= @queue.end() and @bounds.size > 0
   claim are_bounds(@bounds, @searched_to, @queue.all, @queue.ruler)
 
@@ -301,19 +277,8 @@ fn Lookahead.read_token(edit self) -> Bool {
   claim result == ((old @queue).end() < @queue.all.size)
   claim @queue.end() == (old @queue).end() + Int(result)
 
-  at = @queue.end()
   token = @queue.read_token() else return false
-  if token is :group { @open_groups.push(at) }
-  if token is :end_group and @open_groups.pop() is some(group) {
-    @queue.set_link(group, :group_end(at))
-  }
-
-  if token is :end_group { @recent_ends.push(at) }
-  if token is :line(_) or (token is :conditional(_, _) and @has_new_group) {
-    for end in @recent_ends { @queue.set_link(end, :next_stop(at)) }
-    @recent_ends.clear()
-  }
-
-  if token is :group | :line(_) { @has_new_group = token is :group }
+  @open_groups.see(token, edit @queue)
+  @stops.see(token, edit @queue)
   true
 }

@@ -82,6 +82,17 @@ pub spec fn Queue.only_read_since(self, before: Queue<A>) -> Bool {
     and identical(@ruler, before.ruler)
 }
 
+// Whether the only links that have changed since `before` are those of tokens like this one.
+pub spec fn Queue.only_linked_since(self, before: Queue<A>, token: Token<A>) -> Bool {
+  @entries.size == before.entries.size and every i, entry in @entries {
+    identical(entry.item.token, token) or entry.link == before.entries[i].link
+  }
+}
+
+pub spec fn Queue.ends_with(self, token: Token<A>) -> Bool {
+  @entries.size > 0 and identical(@all[@end() - 1], token)
+}
+
 // Adds the document's next token to the end of the queue, and returns it.
 pub fn Queue.read_token(edit self) -> Token<A>? {
   spec size = old @entries.size

@@ -2,17 +2,6 @@
 
 part of lookahead
 
-// Whether these are ends of groups, with no stop between them and the position `unread`.
-spec fn are_recent<A: Owned>(ends: [Int], all: [Token<A>], unread: Int) -> Bool {
-  opaque
-
-  every end in ends {
-    0 <= end < unread <= all.size
-      and all[end] is :end_group
-      and next_stop(all, end + 1) == next_stop(all, unread)
-  }
-}
-
 spec fn fits_from<A: Owned>(
   place: Place,
   flat_depth: Int,
@@ -29,17 +18,6 @@ spec fn are_bounds<A: Owned>(bounds: [Bounds], last: Int, all: [Token<A>], ruler
   opaque
 
   every i, known in bounds { known.hold(needed_at(all, last - i, ruler)) }
-}
-
-// Whether these are the groups around the position `unread`, outermost first.
-spec fn are_open<A: Owned>(groups: [Int], all: [Token<A>], unread: Int) -> Bool {
-  opaque
-
-  every i, group in groups {
-    0 <= group < unread <= all.size
-      and all[group] is :group
-      and group_end(all, group + 1) == groups_end(all, unread, groups.size - i)
-  }
 }
 
 // Whether each of these groups is directly inside the one before.
