@@ -1,14 +1,16 @@
 // Reads tokens ahead of the printer, only as far as it takes to tell whether a group fits.
 //
-// Later decisions go by bounds on what a search has read, and only search again to read further.
+// This file makes that decision. What it goes by is in lookahead/: the queue of tokens with their
+// running totals, the links from a group's start to its end and from there to the next stop, and
+// the bounds that the last search left.
 
 part proofs/lookahead
 
 import ../definitions/placing { placed }
 import ../definitions/rules { columns_needed }
-import ./lookahead/bounds { Bounds }
 import ./lookahead/open_groups { OpenGroups }
 import ./lookahead/queue { Entry, Measured, Queue }
+import ./lookahead/saved_bounds { SavedBounds }
 import ./lookahead/stops { Stops }
 import ./proofs/positions {
   flat_total_at, flat_totals_grow, follows_new_group, group_end, groups_end, is_group_end,
@@ -23,15 +25,11 @@ pub type Lookahead<A: Owned> {
   pub readonly queue: Queue<A>,
   open_groups: OpenGroups = OpenGroups.new(),
   stops: Stops = Stops.new(),
-  // The position of the first token that was still unread after the last search.
-  searched_to: Int = 0,
-  // Bounds on the rest of the line from that position, from the one before it, and so on.
-  bounds: List<Bounds> = [Bounds {}],
+  saved_bounds: SavedBounds = SavedBounds.new(),
 }
   claim @open_groups.have_seen(@queue, @queue.end())
   claim @stops.have_seen(@queue, @queue.end())
-  claim @searched_to <= @queue.end() and @bounds.size > 0
-  claim are_bounds(@bounds, @searched_to, @queue.all, @queue.ruler)
+  claim @saved_bounds.are_true_of(@queue)
 
 // A position, and the column that the line would have reached there.
 type Place { at: Int, column: Int }
@@ -70,6 +68,14 @@ pub fn Lookahead.advance(edit self) {
 }
 
 // Whether the group that `peek` returned can be flat, with no overflow on the line that it's on.
+//
+// The group's own width comes from the totals. What follows it on the line is then tried in three
+// ways, cheapest first, and each is only needed if the one before couldn't tell.
+// 1. The totals settle it if the next stop is a line, or if the line overflows or the document ends
+//    before that stop. That's nearly always so.
+// 2. Otherwise the stop is conditional text, whose width depends on a later group. The saved bounds
+//    settle it if an earlier search has already read far enough.
+// 3. Otherwise a search tries the later groups both ways, which always settles it.
 pub fn Lookahead.group_fits(edit self, column: Int) -> Bool {
   require @queue.entries.size > 0 and @queue.entries[0].item.token is :group
   claim @only_read_since(old self)
@@ -80,7 +86,7 @@ pub fn Lookahead.group_fits(edit self, column: Int) -> Bool {
   if @fits_by_totals(end) is some(fits) { return fits }
   if @fits_by_bounds(end) is some(fits) { return fits }
   fits = @fits_by_search(end)
-  @restart_bounds()
+  @saved_bounds.restart(@queue)
   fits
 }
 
@@ -146,58 +152,15 @@ fn Lookahead.fits_by_totals(edit self, from: Place) -> Bool? {
 }
 
 // Whether the line can end within the width, or none if that depends on more than had been read
-// after the last search. Between two searches, this works out each position's bounds at most once.
+// after the last search.
 fn Lookahead.fits_by_bounds(edit self, from: Place) -> Bool? {
   require @queue.start <= from.at <= @queue.end()
   claim @only_read_since(old self)
   claim if result is some(fits) { fits == fits_from(from, 0, @queue.all, @width, @queue.ruler) }
 
-  while @searched_to - @bounds.size >= from.at {
-    decreases @searched_to - @bounds.size
-
-    @bounds.push(@next_bounds())
-  }
-
-  bounds = @bounds_at(from.at)
+  bounds = @saved_bounds.work_out(from.at, @queue)
   if from.column + bounds.least > @width { return false }
   if bounds.most is some(most) and from.column + most <= @width { true } else { none }
-}
-
-// The bounds at the last position that has none yet, from those after it.
-fn Lookahead.next_bounds(self) -> Bounds {
-  require @queue.start <= @searched_to - @bounds.size
-  claim result.hold(needed_at(@queue.all, @searched_to - @bounds.size, @queue.ruler))
-
-  at = @searched_to - @bounds.size
-  entry = @queue.at(at)
-  if entry.item.token is :line(_) { return Bounds.zero() }
-  proof pass_one_token(@queue.all, at, @queue.ruler)
-  broken = @bounds_at(at + 1).plus(entry.item.broken)
-  if entry.item.token is not :group { return broken }
-
-  proof skip_flat_group(@queue.all, at + 1, 1, @queue.ruler)
-  if entry.link is :group_end(end) {
-    return broken.narrower(@bounds_at(end + 1).plus(@queue.at(end).before.flat - entry.before.flat))
-  }
-
-  broken.narrower(Bounds { least: @queue.totals.flat - entry.before.flat })
-}
-
-// Nothing is known of a position that's past the last search.
-fn Lookahead.bounds_at(self, at: Int) -> Bounds {
-  require @searched_to - @bounds.size < at
-  claim result.hold(needed_at(@queue.all, at, @queue.ruler))
-
-  if at > @searched_to { Bounds {} } else { @bounds[@searched_to - at] }
-}
-
-// Drops the bounds, so that they're worked out again from all that's now been read.
-fn Lookahead.restart_bounds(edit self) {
-  claim @only_read_since(old self)
-
-  @searched_to = @queue.end()
-  @bounds.clear()
-  @bounds.push(if @queue.is_finished() { Bounds.zero() } else { Bounds {} })
 }
 
 // Whether the line can end within the width. The groups around `from` are broken, and each one

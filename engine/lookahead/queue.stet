@@ -5,7 +5,7 @@
 import ../../definitions/placing { placed }
 import ../../definitions/rules { token_width }
 import ../placer { Placer }
-import ../proofs/positions { broken_total_at, flat_total_at }
+import ../proofs/positions { broken_total_at, flat_total_at, group_end, is_group_end }
 import ../root { Root }
 import ../ruler { Ruler }
 import ../tree { Token }
@@ -80,6 +80,19 @@ pub spec fn Queue.only_read_since(self, before: Queue<A>) -> Bool {
     and @start == before.start
     and @entries.size >= before.entries.size
     and identical(@ruler, before.ruler)
+}
+
+// Whether the start of each group has a link to its end, unless that has yet to be read.
+pub spec fn Queue.knows_group_ends(self) -> Bool {
+  every i, entry in @entries {
+    if entry.item.token is :group {
+      if entry.link is :group_end(end) {
+        end < @end() and is_group_end(@all, @start + i, end)
+      } else {
+        group_end(@all, @start + i + 1) >= @end()
+      }
+    }
+  }
 }
 
 // Whether the only links that have changed since `before` are those of tokens like this one.

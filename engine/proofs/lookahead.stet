@@ -13,13 +13,6 @@ spec fn fits_from<A: Owned>(
     and place.column + columns_needed(all[place.at..], flat_depth, ruler.measure) <= width
 }
 
-// Whether these hold at the position `last`, at the one before it, and so on.
-spec fn are_bounds<A: Owned>(bounds: [Bounds], last: Int, all: [Token<A>], ruler: Ruler) -> Bool {
-  opaque
-
-  every i, known in bounds { known.hold(needed_at(all, last - i, ruler)) }
-}
-
 // Whether each of these groups is directly inside the one before.
 spec fn are_nested<A: Owned>(groups: [Place], all: [Token<A>]) -> Bool {
   every i in 1..groups.size {
