@@ -8,13 +8,13 @@ part proofs/lookahead
 
 import ../definitions/placing { placed }
 import ../definitions/rules { columns_needed }
-import ./lookahead/open_groups { OpenGroups }
+import ./lookahead/open_groups { OpenGroups, link_is_true }
 import ./lookahead/queue { Entry, Measured, Queue }
 import ./lookahead/saved_bounds { SavedBounds }
 import ./lookahead/stops { Stops }
 import ./proofs/positions {
-  flat_total_at, flat_totals_grow, follows_new_group, group_end, groups_end, is_group_end,
-  leave_inner_groups, needed_at, next_stop, pass_one_token, run_has_one_width, skip_flat_group,
+  flat_total_at, flat_totals_grow, group_end, leave_inner_groups, pass_one_token, run_has_one_width,
+  skip_flat_group,
 }
 import ./root { Root }
 import ./ruler { Ruler }
@@ -27,8 +27,8 @@ pub type Lookahead<A: Owned> {
   stops: Stops = Stops.new(),
   saved_bounds: SavedBounds = SavedBounds.new(),
 }
-  claim @open_groups.have_seen(@queue, @queue.end())
-  claim @stops.have_seen(@queue, @queue.end())
+  claim @open_groups.have_seen(@queue, @queue.end)
+  claim @stops.have_seen(@queue, @queue.end)
   claim @saved_bounds.are_true_of(@queue)
 
 // A position, and the column that the line would have reached there.
@@ -55,7 +55,8 @@ pub fn Lookahead.peek(edit self) -> Measured<A>? {
   claim (result is none) == @remaining().is_empty()
   claim if result is some(item) { item.measures(@remaining()[0], @queue.ruler) }
 
-  if @has_token(@queue.start) { @queue.entries[0].item } else { none }
+  if @queue.entries.is_empty() and not @read_token() { return none }
+  @queue.entries[0].item
 }
 
 // Drops the token that `peek` returned.
@@ -92,7 +93,7 @@ pub fn Lookahead.group_fits(edit self, column: Int) -> Bool {
 
 // Returns the place just past a group that's printed flat, or none if that would pass the limit.
 fn Lookahead.after_flat_group(edit self, group: Place, limit: Int) -> Place? {
-  require @queue.start <= group.at < @queue.end()
+  require @queue.start <= group.at < @queue.end
   require @queue.at(group.at).item.token is :group
   spec after = group_end(old @queue.all, group.at + 1)
   spec flat_column = group.column
@@ -101,7 +102,7 @@ fn Lookahead.after_flat_group(edit self, group: Place, limit: Int) -> Place? {
   claim @only_read_since(old self)
   claim (result is none) == (flat_column > limit)
   claim if result is some(place) {
-    place.at == after and place.column == flat_column and after <= @queue.end()
+    place.at == after and place.column == flat_column and after <= @queue.end
   }
 
   claim if result is not none { after > group.at + 1 and @queue.all[after - 1] is :end_group }
@@ -109,15 +110,19 @@ fn Lookahead.after_flat_group(edit self, group: Place, limit: Int) -> Place? {
   loop {
     spec total = @queue.all.size
 
-    decreases total - (@queue.end())
+    decreases total - @queue.end
+    invariant @only_read_since(old self) and @queue.all[group.at] is :group
 
     Entry { before, link, .. } = @queue.at(group.at)
+
+    // This step keeps the proof short enough for an importer to find.
+    proof link_is_true(@open_groups, @queue, group.at)
     if link is :group_end(at) {
       column = group.column + (@queue.at(at).before.flat - before.flat)
       return if column <= limit { Place { at: at + 1, column } } else { none }
     }
 
-    proof flat_totals_grow(@queue.all, @queue.end(), after, @queue.ruler)
+    proof flat_totals_grow(@queue.all, @queue.end, after, @queue.ruler)
     if group.column + (@queue.totals.flat - before.flat) > limit { return none }
     if not @read_token() { panic("a group has no end") }
   }
@@ -127,7 +132,7 @@ fn Lookahead.after_flat_group(edit self, group: Place, limit: Int) -> Place? {
 // line first gets to conditional text that a later group decides. This takes constant time, apart
 // from the tokens that it reads.
 fn Lookahead.fits_by_totals(edit self, from: Place) -> Bool? {
-  require @queue.start < from.at <= @queue.end()
+  require @queue.start < from.at <= @queue.end
   require @queue.at(from.at - 1).item.token is :end_group
   claim @only_read_since(old self)
   claim if result is some(fits) { fits == fits_from(from, 0, @queue.all, @width, @queue.ruler) }
@@ -135,10 +140,10 @@ fn Lookahead.fits_by_totals(edit self, from: Place) -> Bool? {
   loop {
     spec total = @queue.all.size
 
-    decreases total - (@queue.end())
+    decreases total - @queue.end
 
     Entry { before, link, .. } = @queue.at(from.at - 1)
-    spec run_end = if link is :next_stop(at) { at } else { @queue.end() }
+    spec run_end = if link is :next_stop(at) { at } else { @queue.end }
     proof run_has_one_width(@queue.all, from.at, run_end, 0, @queue.ruler)
     if link is :next_stop(at) {
       stop = @queue.at(at)
@@ -154,7 +159,7 @@ fn Lookahead.fits_by_totals(edit self, from: Place) -> Bool? {
 // Whether the line can end within the width, or none if that depends on more than had been read
 // after the last search.
 fn Lookahead.fits_by_bounds(edit self, from: Place) -> Bool? {
-  require @queue.start <= from.at <= @queue.end()
+  require @queue.start <= from.at <= @queue.end
   claim @only_read_since(old self)
   claim if result is some(fits) { fits == fits_from(from, 0, @queue.all, @width, @queue.ruler) }
 
@@ -167,7 +172,7 @@ fn Lookahead.fits_by_bounds(edit self, from: Place) -> Bool? {
 // after it may go either way. Breaking one usually ends the line sooner, so that's tried first, but
 // its conditional text may be narrower when it's flat.
 fn Lookahead.fits_by_search(edit self, from: Place) -> Bool {
-  require @queue.start <= from.at <= @queue.end()
+  require @queue.start <= from.at <= @queue.end
   claim @only_read_since(old self)
   claim result == fits_from(from, 0, @queue.all, @width, @queue.ruler)
 
@@ -177,9 +182,9 @@ fn Lookahead.fits_by_search(edit self, from: Place) -> Bool {
     spec total = @queue.all.size
 
     decreases (total - place.at, entered.size)
-    invariant @queue.start <= place.at <= @queue.end()
+    invariant @queue.start <= place.at <= @queue.end
     invariant every group in entered {
-      @queue.start <= group.at < @queue.end() and @queue.all[group.at] is :group
+      @queue.start <= group.at < @queue.end and @queue.all[group.at] is :group
     }
 
     invariant if entered.last() is some(group) { place.at <= group_end(@queue.all, group.at + 1) }
@@ -208,7 +213,7 @@ fn Lookahead.fits_by_search(edit self, from: Place) -> Bool {
       continue
     }
 
-    if not @has_token(place.at) { return true }
+    if place.at == @queue.end and not @read_token() { return true }
     item = @queue.at(place.at).item
     if item.token is :line(_) { return true }
     proof pass_one_token(@queue.all, place.at, @queue.ruler)
@@ -224,21 +229,11 @@ fn Lookahead.fits_by_search(edit self, from: Place) -> Bool {
   }
 }
 
-// Reads the token at this position if it's the next unread one. Returns false at the document's
-// end.
-fn Lookahead.has_token(edit self, at: Int) -> Bool {
-  require @queue.start <= at <= @queue.end()
-  claim @only_read_since(old self)
-  claim result == (at < @queue.all.size) and result == (at < @queue.end())
-
-  at < @queue.end() or @read_token()
-}
-
 // Adds one token to the queue. Returns false at the document's end.
 fn Lookahead.read_token(edit self) -> Bool {
   claim @only_read_since(old self)
-  claim result == ((old @queue).end() < @queue.all.size)
-  claim @queue.end() == (old @queue).end() + Int(result)
+  claim result == (old @queue.end < @queue.all.size)
+  claim @queue.end == old @queue.end + Int(result)
 
   token = @queue.read_token() else return false
   @open_groups.see(token, edit @queue)

@@ -45,14 +45,16 @@ pub type Queue<A: Owned> {
   pub readonly entries: Deque<Entry<A>> = Deque(),
   // The position of the first entry.
   pub readonly start: Int = 0,
+  // The position of the first token that hasn't been read.
+  pub readonly end: Int = 0,
   // The totals of all the tokens that have been read.
   pub readonly totals: Totals = Totals {},
   // The whole document.
   pub readonly all: ProofOnly<List<Token<A>>>,
 }
-  claim 0 <= @start and @start + @entries.size <= @all.size
-  claim identical(@source.remaining(), @all[@start + @entries.size..])
-  claim @totals.are_true_at(@start + @entries.size, @all, @ruler)
+  claim 0 <= @start and @start + @entries.size == @end and @end <= @all.size
+  claim identical(@source.remaining(), @all[@end..])
+  claim @totals.are_true_at(@end, @all, @ruler)
   claim every i, entry in @entries {
     entry.item.measures(@all[@start + i], @ruler)
       and entry.before.are_true_at(@start + i, @all, @ruler)
@@ -62,14 +64,17 @@ pub fn Queue.new(root: Root<A>, take ruler: Ruler) -> Queue<A> {
   Queue { source: Placer.new(root), ruler, all: proof_only(placed(root.tokens())) }
 }
 
-// The position of the first token that hasn't been read.
-pub fn Queue.end(self) -> Int { @start + @entries.size }
+pub fn Queue.at(self, position: Int) -> read Entry<A> {
+  claim @start <= position < @end
+  claim result.item.measures(@all[position], @ruler)
+    and result.before.are_true_at(position, @all, @ruler)
 
-pub fn Queue.at(self, position: Int) -> read Entry<A> { @entries[position - @start] }
+  @entries[position - @start]
+}
 
 // This is true once `read_token` has returned none, and may be sooner if no token is left.
 pub fn Queue.is_finished(self) -> Bool {
-  claim if result { @end() == @all.size }
+  claim if result { @end == @all.size }
 
   @source.is_finished()
 }
@@ -87,9 +92,9 @@ pub spec fn Queue.knows_group_ends(self) -> Bool {
   every i, entry in @entries {
     if entry.item.token is :group {
       if entry.link is :group_end(end) {
-        end < @end() and is_group_end(@all, @start + i, end)
+        end < @end and is_group_end(@all, @start + i, end)
       } else {
-        group_end(@all, @start + i + 1) >= @end()
+        group_end(@all, @start + i + 1) >= @end
       }
     }
   }
@@ -103,7 +108,7 @@ pub spec fn Queue.only_linked_since(self, before: Queue<A>, token: Token<A>) -> 
 }
 
 pub spec fn Queue.ends_with(self, token: Token<A>) -> Bool {
-  @entries.size > 0 and identical(@all[@end() - 1], token)
+  @entries.size > 0 and identical(@all[@end - 1], token)
 }
 
 // Adds the document's next token to the end of the queue, and returns it.
@@ -119,6 +124,7 @@ pub fn Queue.read_token(edit self) -> Token<A>? {
   token = try @source.next()
   item = measured(token, @ruler)
   @entries.push_back(Entry { item, before: @totals })
+  @end += 1
   @totals = Totals { flat: @totals.flat + item.flat, broken: @totals.broken + item.broken }
   token
 }

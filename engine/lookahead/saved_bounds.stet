@@ -18,14 +18,14 @@ pub type SavedBounds {
 pub fn SavedBounds.new() -> SavedBounds { SavedBounds {} }
 
 pub spec fn SavedBounds.are_true_of<A: Owned>(self, queue: Queue<A>) -> Bool {
-  @searched_to <= queue.end() and are_bounds(@known, @searched_to, queue.all, queue.ruler)
+  @searched_to <= queue.end and are_bounds(@known, @searched_to, queue.all, queue.ruler)
 }
 
 // Drops the bounds, so that they're worked out again from all that's now been read.
 pub fn SavedBounds.restart<A: Owned>(edit self, queue: Queue<A>) {
   claim @are_true_of(queue)
 
-  @searched_to = queue.end()
+  @searched_to = queue.end
   @known.clear()
   @known.push(if queue.is_finished() { Bounds.zero() } else { Bounds {} })
 }
@@ -51,7 +51,7 @@ pub fn SavedBounds.work_out<A: Owned>(edit self, at: Int, queue: Queue<A>) -> Bo
 
 // The bounds at the last position that has none yet, from those after it.
 fn SavedBounds.next_bounds<A: Owned>(self, queue: Queue<A>) -> Bounds {
-  require queue.start <= @searched_to - @known.size < queue.end()
+  require queue.start <= @searched_to - @known.size < queue.end
   claim if @are_true_of(queue) and queue.knows_group_ends() {
     result.hold(needed_at(queue.all, @searched_to - @known.size, queue.ruler))
   }

@@ -17,6 +17,8 @@ pub fn Stops.new() -> Stops { Stops {} }
 
 // Whether each end of a group before the position `unseen` has its link, or is still recent.
 pub spec fn Stops.have_seen<A: Owned>(self, queue: Queue<A>, unseen: Int) -> Bool {
+  opaque
+
   @has_new_group == follows_new_group(queue.all, unseen)
     and are_recent(@recent_ends, queue.all, unseen)
     and every i, entry in queue.entries {
@@ -33,12 +35,12 @@ pub spec fn Stops.have_seen<A: Owned>(self, queue: Queue<A>, unseen: Int) -> Boo
 
 // Takes account of the token that the queue has just read.
 pub fn Stops.see<A: Owned>(edit self, token: Token<A>, edit queue: Queue<A>) {
-  claim queue.only_read_since(old queue) and queue.end() == (old queue).end()
-  claim if (old self).have_seen(old queue, queue.end() - 1) and queue.ends_with(token) {
-    @have_seen(queue, queue.end()) and queue.only_linked_since(old queue, :end_group)
+  claim queue.only_read_since(old queue) and queue.end == old queue.end
+  claim if (old self).have_seen(old queue, queue.end - 1) and queue.ends_with(token) {
+    @have_seen(queue, queue.end) and queue.only_linked_since(old queue, :end_group)
   }
 
-  at = queue.end() - 1
+  at = queue.end - 1
   if token is :end_group { @recent_ends.push(at) }
   if token is :line(_) or (token is :conditional(_, _) and @has_new_group) {
     link_to_stop(@recent_ends, at, edit queue)
@@ -49,7 +51,7 @@ pub fn Stops.see<A: Owned>(edit self, token: Token<A>, edit queue: Queue<A>) {
 }
 
 fn link_to_stop<A: Owned>(ends: [Int], stop: Int, edit queue: Queue<A>) {
-  claim queue.only_read_since(old queue) and queue.end() == (old queue).end()
+  claim queue.only_read_since(old queue) and queue.end == old queue.end
   claim every i, entry in queue.entries {
     entry.link
       == if ends.has(queue.start + i) { :next_stop(stop) } else { (old queue).entries[i].link }
