@@ -47,7 +47,7 @@ spec fn in_landing_order(pieces: [Piece], waiting: [Piece]) -> [Piece] {
 spec fn with_comments_moved(tokens: [Token<Int>]) -> [Token<Int>] {
   claim if has_comment(tokens) { identical(placed(tokens), spelled(result)) }
 
-  moved(kept(tokens, false, 0), Wait<Int> {})
+  moved(without_broken_groups(tokens, false, 0), Wait<Int> {})
 }
 
 // Every text and comment keeps exactly the annotations that were written around it, in order.
@@ -58,8 +58,8 @@ pub proof fn comments_land_at_their_breaks_in_their_own_annotations(doc: Doc<Int
   )
 
   tree_is_balanced(doc.root.tree.value, [], [])
-  keeping_leaves_pieces(doc.tokens(), false, 0, [])
-  moving_leaves_pieces(kept(doc.tokens(), false, 0), Wait<Int> {})
+  dropping_groups_leaves_pieces(doc.tokens(), false, 0, [])
+  moving_leaves_pieces(without_broken_groups(doc.tokens(), false, 0), Wait<Int> {})
 }
 
 // A comment is the last thing that's printed, or else a hard line comes straight after it.

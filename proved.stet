@@ -12,8 +12,8 @@ part proofs/spaces
 part space_laws
 
 import ./definitions/placing {
-  Wait, covers_comment, crossing, kept, landing, moved, placed, released, spelled, spelled_words,
-  wait_after,
+  Wait, covers_comment, crossing, landing, moved, placed, released, spelled, spelled_words,
+  wait_after, without_broken_groups,
 }
 import ./definitions/rules {
   Output, Page, columns_needed, extents_of, is_flat_at, layout_of, output_of, page_after, printed,
@@ -235,8 +235,8 @@ pub proof fn regrouping_leaves_a_document_alike(
   require before.size + run.size + after.size < 1 << 48
   claim are_alike(concat(before + [concat(run)] + after), concat(before + run + after), false)
 
-  joining_splits(before, [concat(run)], after)
-  joining_splits(before, run, after)
+  joining_splits_in_three(before, [concat(run)], after)
+  joining_splits_in_three(before, run, after)
 }
 
 // So those two laws hold at any depth in a larger document.

@@ -6,20 +6,28 @@ import ./tokens { has_comment, lands_within, waits_after }
 
 // The tokens that rules.stet lays out.
 pub spec fn placed<A: Owned>(tokens: [Token<A>]) -> [Token<A>] {
-  if has_comment(tokens) { spelled(moved(kept(tokens, false, 0), Wait<A> {})) } else { tokens }
+  if has_comment(tokens) {
+    spelled(moved(without_broken_groups(tokens, false, 0), Wait<A> {}))
+  } else {
+    tokens
+  }
 }
 
 // Drops each group that a comment lands in, since a broken group is the same as none. The tokens
-// start inside `depth` groups that are kept.
-pub spec fn kept<A: Owned>(tokens: [Token<A>], is_waiting: Bool, depth: Int) -> [Token<A>] {
+// start inside `depth` groups that no comment breaks.
+pub spec fn without_broken_groups<A: Owned>(
+  tokens: [Token<A>],
+  is_waiting: Bool,
+  depth: Int,
+) -> [Token<A>] {
   token = tokens.first() else return []
   rest = tokens[1..]
   match token {
-    :group if lands_within(rest, 1, is_waiting) => kept(rest, is_waiting, depth)
-    :group => [token] + kept(rest, is_waiting, depth + 1)
-    :end_group if depth == 0 => kept(rest, is_waiting, depth)
-    :end_group => [token] + kept(rest, is_waiting, depth - 1)
-    else => [token] + kept(rest, waits_after(token, is_waiting), depth)
+    :group if lands_within(rest, 1, is_waiting) => without_broken_groups(rest, is_waiting, depth)
+    :group => [token] + without_broken_groups(rest, is_waiting, depth + 1)
+    :end_group if depth == 0 => without_broken_groups(rest, is_waiting, depth)
+    :end_group => [token] + without_broken_groups(rest, is_waiting, depth - 1)
+    else => [token] + without_broken_groups(rest, waits_after(token, is_waiting), depth)
   }
 }
 

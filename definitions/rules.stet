@@ -10,7 +10,7 @@ pub spec type Output<A: Owned> = text(Str) | space | new_line(Int) | begin(read 
 // The state of the page between two tokens.
 pub spec data Page {
   column: Int = 0,
-  has_text: Bool = false,
+  has_text_or_space: Bool = false,
   indent: Int = 0,
   outer_indents: List<Int> = [],
   flat_depth: Int = 0,
@@ -108,7 +108,7 @@ pub spec fn output_of<A: Owned>(token: Token<A>, is_flat: Bool, page: Page) -> [
     :marker(marker) => if is_flat { [] } else { text_output(marker) }
     :line(:space) if is_flat => [:space]
     :line(:soft) if is_flat => []
-    :line(:end_of_code) => if page.has_text { [:text(" ")] } else { [] }
+    :line(:end_of_code) => if page.has_text_or_space { [:text(" ")] } else { [] }
     :line(:verbatim) => [:new_line(0)]
     :line(_) => [:new_line(max(page.indent, 0))]
     :begin(annotation) => [:begin(annotation)]
@@ -147,16 +147,16 @@ pub spec fn page_after<A: Owned>(
       outer_indents: outer[..outer.size - 1],
     }
     else => match output_of(token, is_flat, page).first() {
-      some(:new_line(indent)) => Page { ..page, column: indent, has_text: false }
+      some(:new_line(indent)) => Page { ..page, column: indent, has_text_or_space: false }
       some(:text(text)) => Page {
         ..page,
         column: page.column + text_width(text, measure),
-        has_text: true,
+        has_text_or_space: true,
       }
       some(:space) => Page {
         ..page,
         column: page.column + text_width(" ", measure),
-        has_text: true,
+        has_text_or_space: true,
       }
       else => page
     }

@@ -29,7 +29,7 @@ pub spec fn has_forced_line<A: Owned>(tokens: [Token<A>]) -> Bool {
   any token in tokens { token is :line(:hard | :verbatim | :end_of_code) }
 }
 
-// A verbatim line is a newline in the user's text.
+// A verbatim line is a newline in the user's text, and a flat line's space isn't text.
 pub spec fn has_text<A: Owned>(tokens: [Token<A>]) -> Bool {
   any token in tokens {
     match token {

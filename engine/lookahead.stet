@@ -188,7 +188,7 @@ fn Lookahead.fits_by_search(edit self, from: Place) -> Bool {
     }
 
     invariant if entered.last() is some(group) { place.at <= group_end(@queue.all, group.at + 1) }
-    invariant are_nested(entered, @queue.all)
+    invariant each_is_inside_the_last(entered, @queue.all)
     invariant if entered.last() is some(group) and place.column <= @width {
       group_end(@queue.all, place.at) == group_end(@queue.all, group.at + 1)
     }

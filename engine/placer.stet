@@ -6,8 +6,8 @@
 // tokens that are added stay in proportion to the document.
 
 import ../definitions/placing {
-  Wait, crossing, kept, landing, moved, placed, released, spelled, spelled_words, wait_after,
-  wait_after_end,
+  Wait, crossing, landing, moved, placed, released, spelled, spelled_words, wait_after,
+  wait_after_end, without_broken_groups,
 }
 import ./proofs/summary_is_true { summary_is_true }
 import ./root { Root }
@@ -18,7 +18,7 @@ pub type Placer<A: Owned> {
   walk: Walk<A>,
   has_comments: Bool,
   // How many groups that no comment breaks are around the walk. They're always the innermost.
-  kept_groups: Int = 0,
+  unbroken_depth: Int = 0,
   // The annotations around the walk, outermost first.
   open: List<read A> = [],
   // How many of those have begun in the code.
@@ -32,7 +32,7 @@ pub type Placer<A: Owned> {
   // The tokens that have found their place.
   ready: Deque<Token<A>> = Deque(),
   // What's left of the last comment that was taken from `ready`.
-  spelled: Deque<Token<A>> = Deque(),
+  rest_of_comment: Deque<Token<A>> = Deque(),
 }
   claim 0 <= @shown_depth <= @open.size
   claim @held.is_empty() or 0 <= @shared_depth <= @held_depth <= @open.size
@@ -46,11 +46,14 @@ pub fn Placer.new(root: Root<A>) -> Placer<A> {
 
 pub spec fn Placer.remaining(self) -> [Token<A>] {
   if not @has_comments { return @walk.remaining() }
-  @spelled.items() + spelled(@unspelled())
+  @rest_of_comment.items() + spelled(@unspelled())
 }
 
 spec fn Placer.unspelled(self) -> [Token<A>] {
-  @ready.items() + moved(kept(@walk.remaining(), not @held.is_empty(), @kept_groups), @wait())
+  @ready.items() + moved(
+    without_broken_groups(@walk.remaining(), not @held.is_empty(), @unbroken_depth),
+    @wait(),
+  )
 }
 
 spec fn Placer.wait(self) -> Wait<A> {
@@ -68,9 +71,9 @@ spec fn Placer.has_released(self, before: Placer<A>, tokens: [Token<A>], wait: W
   identical(@ready.items(), before.ready.items() + tokens)
     and identical(@wait(), wait)
     and identical(@walk, before.walk)
-    and identical(@spelled, before.spelled)
+    and identical(@rest_of_comment, before.rest_of_comment)
     and @has_comments == before.has_comments
-    and @kept_groups == before.kept_groups
+    and @unbroken_depth == before.unbroken_depth
 }
 
 pub fn Placer.next(edit self) -> Token<A>? {
@@ -81,7 +84,7 @@ pub fn Placer.next(edit self) -> Token<A>? {
   claim if result is none { @remaining().is_empty() }
 
   if not @has_comments { return @walk.next() }
-  if @spelled.pop_front() is some(token) { return token }
+  if @rest_of_comment.pop_front() is some(token) { return token }
 
   token = try @next_moved()
   :comment(marker, prose) = token else return token
@@ -96,15 +99,16 @@ fn Placer.next_moved(edit self) -> Token<A>? {
     if result is some(token) { [token] + @unspelled() } else { [] },
   )
   claim if result is none { @unspelled().is_empty() }
-  claim identical(@spelled, old @spelled) and @has_comments == old @has_comments
+  claim identical(@rest_of_comment, old @rest_of_comment) and @has_comments == old @has_comments
 
   while @ready.is_empty() {
     decreases (@walk.remaining().size, @held.size)
     invariant identical(@unspelled(), (old self).unspelled())
-    invariant identical(@spelled, old @spelled) and @has_comments == old @has_comments
+    invariant identical(@rest_of_comment, old @rest_of_comment)
+      and @has_comments == old @has_comments
 
     if @walk.next() is some(token) {
-      if @keeps(token) { @move(token) }
+      if @passes_on(token) { @move(token) }
     } else if @held.is_empty() {
       return none
     } else {
@@ -119,17 +123,17 @@ fn Placer.next_moved(edit self) -> Token<A>? {
 pub fn Placer.is_finished(self) -> Bool {
   claim if result { @remaining().is_empty() }
 
-  @walk.is_finished() and @held.is_empty() and @ready.is_empty() and @spelled.is_empty()
+  @walk.is_finished() and @held.is_empty() and @ready.is_empty() and @rest_of_comment.is_empty()
 }
 
 // False for both ends of a group that a comment lands in, since a broken group is the same as none.
-fn Placer.keeps(edit self, token: Token<A>) -> Bool {
+fn Placer.passes_on(edit self, token: Token<A>) -> Bool {
   if token is :group {
     if @walk.latest_group.has_landing(not @held.is_empty()) { return false }
-    @kept_groups += 1
+    @unbroken_depth += 1
   } else if token is :end_group {
-    if @kept_groups == 0 { return false }
-    @kept_groups -= 1
+    if @unbroken_depth == 0 { return false }
+    @unbroken_depth -= 1
   }
 
   true
@@ -253,25 +257,26 @@ fn Placer.show_annotations(edit self, depth: Int) {
 
 // Between two words is a group that starts another line if the second word would overflow.
 fn Placer.spell(edit self, take marker: Str, take prose: Str) {
-  require @spelled.is_empty()
+  require @rest_of_comment.is_empty()
   spec tokens = spelled_words<A>(old marker, (old prose).word_list(), true)
-  claim identical(@spelled.items(), tokens)
+  claim identical(@rest_of_comment.items(), tokens)
   claim identical(@unspelled(), (old self).unspelled()) and @has_comments == old @has_comments
 
   for word in prose.words() {
     invariant identical(
-      @spelled.items() + spelled_words<A>(marker, _rest.remaining(), @spelled.is_empty()),
+      @rest_of_comment.items()
+        + spelled_words<A>(marker, _rest.remaining(), @rest_of_comment.is_empty()),
       tokens,
     )
 
-    if not @spelled.is_empty() {
-      @spelled.push_back(:group)
-      @spelled.push_back(:line(:soft))
-      @spelled.push_back(:marker(marker))
-      @spelled.push_back(:end_group)
+    if not @rest_of_comment.is_empty() {
+      @rest_of_comment.push_back(:group)
+      @rest_of_comment.push_back(:line(:soft))
+      @rest_of_comment.push_back(:marker(marker))
+      @rest_of_comment.push_back(:end_group)
     }
 
-    @spelled.push_back(:text(" "))
-    @spelled.push_back(:text(word))
+    @rest_of_comment.push_back(:text(" "))
+    @rest_of_comment.push_back(:text(word))
   }
 }

@@ -36,8 +36,8 @@ pub type Printer<A: Owned> { tokens: Lookahead<A>, cursor: Cursor = Cursor {} }
 
 type Cursor {
   column: Int = 0,
-  // Whether the current line has any text or space yet, even of no width.
-  has_text: Bool = false,
+  // Whether the current line has any text or flat line's space yet, even of no width.
+  has_text_or_space: Bool = false,
   // This may be negative, so that nesting by -2 and then by 2 leaves it as it was.
   indent: Int = 0,
   outer_indents: List<Int> = [],
@@ -61,7 +61,7 @@ pub spec fn Printer.remaining(self) -> [Output<A>] {
 spec fn Cursor.page(self) -> Page {
   Page {
     column: @column,
-    has_text: @has_text,
+    has_text_or_space: @has_text_or_space,
     indent: @indent,
     outer_indents: @outer_indents,
     flat_depth: @flat_depth,
@@ -103,18 +103,18 @@ fn Cursor.print<A: Owned>(edit self, item: Measured<A>, is_flat: Bool, ruler: Ru
   match item.token {
     :text(text) => return @write(text)
     :conditional(broken, flat) => return @write(if is_flat { flat } else { broken })
-    :line(:end_of_code) => if @has_text {
+    :line(:end_of_code) => if @has_text_or_space {
       @column += ruler.space
       return :event(:text(" "))
     }
     :line(:space) if is_flat => {
-      @has_text = true
+      @has_text_or_space = true
       return :space
     }
     :line(:soft) if is_flat => {}
     :line(line) => {
       @column = if line is :verbatim { 0 } else { max(@indent, 0) }
-      @has_text = false
+      @has_text_or_space = false
       return :event(:new_line(@column))
     }
     :marker(marker) => if not is_flat {
@@ -143,6 +143,6 @@ fn Cursor.write<A: Owned>(edit self, text: Str) -> Draft<A>? {
   from text
 
   if text.is_empty() { return none }
-  @has_text = true
+  @has_text_or_space = true
   :event(:text(text))
 }

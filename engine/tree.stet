@@ -2,8 +2,12 @@
 
 import ./summary { Summary }
 
-// A place where a line may end. The placer puts `end_of_code` before a line's comment, and the
-// groups before it take the line to end there.
+// A place where a line may end. A forced one breaks every group around it. `verbatim` is a newline
+// in the user's text.
+//
+// The placer puts `end_of_code` before a line's comment. It counts as forced, and the groups before
+// it take the line to end there, but it starts no new line. It prints a space, or nothing if its
+// line is still empty.
 pub table Line | is_forced: Bool | takes_comments: Bool {
   space        | false           | true
   soft         | false           | true

@@ -9,24 +9,25 @@ import ./tree { Token, Tree }
 
 // The walk keeps its own stack, since a document can be deeper than the call stack allows.
 pub type Walk<A: Owned> {
-  steps: List<Step<A>>,
+  stack: List<Pending<A>>,
   // The summary of the last group that began.
   pub readonly latest_group: Summary = Summary {},
 }
-  claim every step in @steps {
-    match step {
+  claim every pending in @stack {
+    match pending {
       :visit(tree) => has_true_summaries(tree)
       :visit_all(trees) => have_true_summaries(trees)
       :emit(token) => token is not :group
     }
   }
 
-type Step<A: Owned> = visit(read Tree<A>) | visit_all([Frozen<Tree<A>>]) | emit(Token<A>)
+// What the walk has yet to do.
+type Pending<A: Owned> = visit(read Tree<A>) | visit_all([Frozen<Tree<A>>]) | emit(Token<A>)
 
 pub fn Walk.new(root: Root<A>) -> Walk<A> {
   claim identical(result.remaining(), root.tokens())
 
-  Walk { steps: [:visit(root.tree.value)] }
+  Walk { stack: [:visit(root.tree.value)] }
 }
 
 pub fn Walk.next(edit self) -> Token<A>? {
@@ -41,35 +42,35 @@ pub fn Walk.next(edit self) -> Token<A>? {
     }
   }
 
-  while @steps.pop() is some(step) {
-    decreases work_left(@steps)
+  while @stack.pop() is some(pending) {
+    decreases work_left(@stack)
     invariant identical(@remaining(), (old self).remaining())
 
-    match step {
+    match pending {
       :emit(token) => return token
       :visit_all(trees) => {
-        if trees.size > 1 { @steps.push(:visit_all(trees[1..])) }
-        if trees.size > 0 { @steps.push(:visit(trees[0].value)) }
+        if trees.size > 1 { @stack.push(:visit_all(trees[1..])) }
+        if trees.size > 0 { @stack.push(:visit(trees[0].value)) }
       }
       :visit(tree) => match tree {
         :text(text) => return :text(text)
         :conditional(broken, flat) => return :conditional(broken, flat)
         :line(line) => return :line(line)
         :comment(marker, prose) => return :comment(marker, prose)
-        :sequence(trees) => @steps.push(:visit_all(trees))
+        :sequence(trees) => @stack.push(:visit_all(trees))
         :indented(indent, inner) => {
-          @steps.extend([:emit(:end_indent), :visit(inner.value)])
+          @stack.extend([:emit(:end_indent), :visit(inner.value)])
           return :indent(indent)
         }
         :group(summary, inner) => {
           proof summary_is_true(inner.value, [:end_group] + @remaining(), 1, false)
           proof summary_is_true(inner.value, [:end_group] + @remaining(), 1, true)
           @latest_group = summary
-          @steps.extend([:emit(:end_group), :visit(inner.value)])
+          @stack.extend([:emit(:end_group), :visit(inner.value)])
           return :group
         }
         :annotated(annotation, inner) => {
-          @steps.extend([:emit(:end(annotation)), :visit(inner.value)])
+          @stack.extend([:emit(:end(annotation)), :visit(inner.value)])
           return :begin(annotation)
         }
       }
@@ -83,28 +84,28 @@ pub fn Walk.next(edit self) -> Token<A>? {
 pub fn Walk.is_finished(self) -> Bool {
   claim if result { @remaining().is_empty() }
 
-  @steps.is_empty()
+  @stack.is_empty()
 }
 
-pub spec fn Walk.remaining(self) -> [Token<A>] { tokens_of_steps(@steps) }
+pub spec fn Walk.remaining(self) -> [Token<A>] { tokens_of_stack(@stack) }
 
-spec fn tokens_of_steps<A: Owned>(steps: [Step<A>]) -> [Token<A>] {
-  step = steps.last() else return []
-  tokens: [Token<A>] = match step {
+spec fn tokens_of_stack<A: Owned>(stack: [Pending<A>]) -> [Token<A>] {
+  pending = stack.last() else return []
+  tokens: [Token<A>] = match pending {
     :visit(tree) => tokens_of(tree)
     :visit_all(trees) => tokens_of_all(trees)
     :emit(token) => [token]
   }
 
-  tokens + tokens_of_steps(steps[..steps.size - 1])
+  tokens + tokens_of_stack(stack[..stack.size - 1])
 }
 
 // A bound on the steps that a walk can take before it next returns.
-spec fn work_left<A: Owned>(steps: [Step<A>]) -> Int {
+spec fn work_left<A: Owned>(stack: [Pending<A>]) -> Int {
   claim result >= 0
 
-  step = steps.last() else return 0
-  work_left(steps[..steps.size - 1]) + match step {
+  pending = stack.last() else return 0
+  work_left(stack[..stack.size - 1]) + match pending {
     :visit(tree) => work_in(tree)
     :visit_all(trees) => work_in_all(trees)
     :emit(_) => 1

@@ -5,38 +5,38 @@ part of proved
 proof fn placing_ignores_annotations(tokens: [Token<Int>]) {
   claim identical(bare_tokens(placed(tokens)), placed(bare_tokens(tokens)))
 
-  keeping_ignores_annotations(tokens, false, 0)
-  moving_ignores_annotations(kept(tokens, false, 0), Wait<Int> {}, Wait<Int> {})
-  spelling_ignores_annotations(moved(kept(tokens, false, 0), Wait<Int> {}))
+  dropping_groups_ignores_annotations(tokens, false, 0)
+  moving_ignores_annotations(without_broken_groups(tokens, false, 0), Wait<Int> {}, Wait<Int> {})
+  spelling_ignores_annotations(moved(without_broken_groups(tokens, false, 0), Wait<Int> {}))
 }
 
-proof fn landing_ignores_annotations(tokens: [Token<Int>], depth: Int, is_waiting: Bool) {
+proof fn finding_a_break_ignores_annotations(tokens: [Token<Int>], depth: Int, is_waiting: Bool) {
   claim lands_within(bare_tokens(tokens), depth, is_waiting)
     == lands_within(tokens, depth, is_waiting)
 
   if tokens.first() is some(token) {
     inner = depth + Int(token is :group) - Int(token is :end_group)
-    landing_ignores_annotations(tokens[1..], inner, waits_after(token, is_waiting))
+    finding_a_break_ignores_annotations(tokens[1..], inner, waits_after(token, is_waiting))
   }
 }
 
-proof fn keeping_ignores_annotations(tokens: [Token<Int>], is_waiting: Bool, depth: Int) {
+proof fn dropping_groups_ignores_annotations(tokens: [Token<Int>], is_waiting: Bool, depth: Int) {
   claim identical(
-    bare_tokens(kept(tokens, is_waiting, depth)),
-    kept(bare_tokens(tokens), is_waiting, depth),
+    bare_tokens(without_broken_groups(tokens, is_waiting, depth)),
+    without_broken_groups(bare_tokens(tokens), is_waiting, depth),
   )
   claim has_comment(bare_tokens(tokens)) == has_comment(tokens)
 
   if tokens.first() is some(token) {
     bare_tokens_step(tokens)
-    landing_ignores_annotations(tokens[1..], 1, is_waiting)
-    keeping_ignores_annotations(tokens[1..], waits_after(token, is_waiting), depth)
+    finding_a_break_ignores_annotations(tokens[1..], 1, is_waiting)
+    dropping_groups_ignores_annotations(tokens[1..], waits_after(token, is_waiting), depth)
     if token is :group {
-      keeping_ignores_annotations(tokens[1..], is_waiting, depth + 1)
+      dropping_groups_ignores_annotations(tokens[1..], is_waiting, depth + 1)
     }
 
     if token is :end_group {
-      keeping_ignores_annotations(tokens[1..], is_waiting, depth - 1)
+      dropping_groups_ignores_annotations(tokens[1..], is_waiting, depth - 1)
     }
   }
 }
@@ -52,7 +52,7 @@ proof fn a_crossing_is_all_annotations(open: [read Int], from: Int, to: Int) {
   claim bare_tokens(crossing(open, from, to)).is_empty()
 }
 
-proof fn bare_landing(wait: Wait<Int>, bare: Wait<Int>) {
+proof fn landed_comments_ignore_annotations(wait: Wait<Int>, bare: Wait<Int>) {
   require is_bare_wait(bare, wait)
   claim identical(bare_tokens(landing(wait)), landing(bare))
 
@@ -60,7 +60,7 @@ proof fn bare_landing(wait: Wait<Int>, bare: Wait<Int>) {
   a_crossing_is_all_annotations(wait.open, wait.held_depth, wait.open.size)
 }
 
-proof fn bare_move(token: Token<Int>, wait: Wait<Int>, bare: Wait<Int>) {
+proof fn moving_a_token_ignores_annotations(token: Token<Int>, wait: Wait<Int>, bare: Wait<Int>) {
   require is_bare_wait(bare, wait)
 
   spec is_annotation = token is :begin(_) | :end(_)
@@ -73,7 +73,7 @@ proof fn bare_move(token: Token<Int>, wait: Wait<Int>, bare: Wait<Int>) {
     wait_after(token, wait),
   )
 
-  bare_landing(wait, bare)
+  landed_comments_ignore_annotations(wait, bare)
   a_crossing_is_all_annotations(wait.open, wait.shown_depth, wait.open.size)
   a_crossing_is_all_annotations(wait.open, wait.held_depth, wait.open.size)
 }
@@ -83,14 +83,14 @@ proof fn moving_ignores_annotations(tokens: [Token<Int>], wait: Wait<Int>, bare:
   claim identical(bare_tokens(moved(tokens, wait)), moved(bare_tokens(tokens), bare))
 
   if tokens.first() is some(token) {
-    bare_move(token, wait, bare)
+    moving_a_token_ignores_annotations(token, wait, bare)
     if token is :begin(_) | :end(_) {
       moving_ignores_annotations(tokens[1..], wait_after(token, wait), bare)
     } else {
       moving_ignores_annotations(tokens[1..], wait_after(token, wait), wait_after(token, bare))
     }
   } else {
-    bare_landing(wait, bare)
+    landed_comments_ignore_annotations(wait, bare)
   }
 }
 

@@ -194,23 +194,32 @@ proof fn moving_leaves_pieces(tokens: [Token<Int>], wait: Wait<Int>) {
   }
 }
 
-proof fn keeping_leaves_pieces(tokens: [Token<Int>], is_waiting: Bool, depth: Int, open: [Int]) {
-  claim are_balanced(kept(tokens, is_waiting, depth), open) == are_balanced(tokens, open)
-  claim identical(pieces_of(kept(tokens, is_waiting, depth), open), pieces_of(tokens, open))
+proof fn dropping_groups_leaves_pieces(
+  tokens: [Token<Int>],
+  is_waiting: Bool,
+  depth: Int,
+  open: [Int],
+) {
+  claim are_balanced(without_broken_groups(tokens, is_waiting, depth), open)
+    == are_balanced(tokens, open)
+  claim identical(
+    pieces_of(without_broken_groups(tokens, is_waiting, depth), open),
+    pieces_of(tokens, open),
+  )
 
   if tokens.first() is some(token) {
-    keeping_leaves_pieces(
+    dropping_groups_leaves_pieces(
       tokens[1..],
       waits_after(token, is_waiting),
       depth,
       annotations_after(token, open),
     )
     if token is :group {
-      keeping_leaves_pieces(tokens[1..], is_waiting, depth + 1, open)
+      dropping_groups_leaves_pieces(tokens[1..], is_waiting, depth + 1, open)
     }
 
     if token is :end_group {
-      keeping_leaves_pieces(tokens[1..], is_waiting, depth - 1, open)
+      dropping_groups_leaves_pieces(tokens[1..], is_waiting, depth - 1, open)
     }
   }
 }
@@ -243,8 +252,8 @@ proof fn placing_keeps_balance(tokens: [Token<Int>]) {
   require are_balanced(tokens, [])
   claim are_balanced(placed(tokens), [])
 
-  keeping_leaves_pieces(tokens, false, 0, [])
-  moving_leaves_pieces(kept(tokens, false, 0), Wait<Int> {})
+  dropping_groups_leaves_pieces(tokens, false, 0, [])
+  moving_leaves_pieces(without_broken_groups(tokens, false, 0), Wait<Int> {})
   spelling_keeps_balance(with_comments_moved(tokens), [])
 }
 

@@ -1,7 +1,7 @@
 // Shows that the groups which `group` drops make no difference.
 //
 // A recipe's tokens are listed with the choice of each group, so that one induction can follow the
-// tokens as they were written and the tokens that are kept. In it, `open` has the choices of the
+// tokens as they were written and those that are built. In it, `open` has the choices of the
 // groups around the next token, innermost first, and the first `flat_depth` of those are flat.
 
 part of proved
@@ -18,9 +18,10 @@ spec fn all_tokens(steps: [Step]) -> [Token<Int>] {
   [step.token] + all_tokens(steps[1..])
 }
 
-spec fn kept_tokens(steps: [Step]) -> [Token<Int>] {
+// The tokens of the document that's built, which lacks the groups that `group` drops.
+spec fn built_tokens(steps: [Step]) -> [Token<Int>] {
   step = steps.first() else return []
-  if is_dropped(step) { kept_tokens(steps[1..]) } else { [step.token] + kept_tokens(steps[1..]) }
+  if is_dropped(step) { built_tokens(steps[1..]) } else { [step.token] + built_tokens(steps[1..]) }
 }
 
 // Whether a forced line comes before the end of the `depth` innermost groups.
@@ -59,13 +60,13 @@ spec fn has_true_choices(steps: [Step], open: [Choice]) -> Bool {
   }
 }
 
-// How many of the flat groups are kept.
-spec fn kept_depth(open: [Choice], flat_depth: Int) -> Int {
+// How many of the flat groups `group` doesn't drop.
+spec fn built_depth(open: [Choice], flat_depth: Int) -> Int {
   claim result >= 0
   claim if 0 < flat_depth <= open.size and open[flat_depth - 1] is :flat_or_broken { result > 0 }
 
   if flat_depth <= 0 or open.is_empty() { return 0 }
-  Int(open[0] is :flat_or_broken) + kept_depth(open[1..], flat_depth - 1)
+  Int(open[0] is :flat_or_broken) + built_depth(open[1..], flat_depth - 1)
 }
 
 spec fn may_be_flat(open: [Choice], flat_depth: Int) -> Bool {
@@ -106,7 +107,7 @@ proof fn what_fits_as_written_fits(
   require has_true_choices(steps, open) and may_be_flat(open, flat_depth)
   require can_end_within(room, all_tokens(steps), flat_depth, measure)
   decreases steps.size
-  claim columns_needed(kept_tokens(steps), kept_depth(open, flat_depth), measure) <= room
+  claim columns_needed(built_tokens(steps), built_depth(open, flat_depth), measure) <= room
 
   if steps.first() is some(step) {
     rest = steps[1..]
@@ -137,7 +138,7 @@ proof fn what_fits_fits_as_written(
 ) {
   require has_true_choices(steps, open) and 0 <= flat_depth <= open.size
   require flat_depth == 0 or open[flat_depth - 1] is :flat_or_broken
-  require columns_needed(kept_tokens(steps), kept_depth(open, flat_depth), measure) <= room
+  require columns_needed(built_tokens(steps), built_depth(open, flat_depth), measure) <= room
   decreases steps.size
   claim can_end_within(room, all_tokens(steps), flat_depth, measure)
 
@@ -146,7 +147,7 @@ proof fn what_fits_fits_as_written(
     inner = open_after(step, open)
     if step.token is :group {
       if flat_depth > 0
-          or (not is_dropped(step) and columns_needed(kept_tokens(rest), 1, measure) <= room) {
+          or (not is_dropped(step) and columns_needed(built_tokens(rest), 1, measure) <= room) {
         what_fits_fits_as_written(room, rest, inner, flat_depth + 1, measure)
       } else {
         what_fits_fits_as_written(room, rest, inner, 0, measure)
@@ -172,10 +173,10 @@ proof fn dropping_groups_changes_nothing(
     or can_end_within(width - page.column, all_tokens(steps), page.flat_depth, measure)
   decreases steps.size
 
-  spec kept_page = Page { ..page, flat_depth: kept_depth(open, page.flat_depth) }
+  spec built_page = Page { ..page, flat_depth: built_depth(open, page.flat_depth) }
   claim identical(
     printed_as_written(all_tokens(steps), page, width, measure),
-    printed(kept_tokens(steps), kept_page, width, measure),
+    printed(built_tokens(steps), built_page, width, measure),
   )
 
   if steps.first() is some(step) {
@@ -188,20 +189,20 @@ proof fn dropping_groups_changes_nothing(
       a_forced_group_never_fits(room, rest, 1, page.flat_depth + 1, measure)
       if is_flat {
         what_fits_as_written_fits(room, rest, inner, page.flat_depth + 1, measure)
-      } else if not is_dropped(step) and columns_needed(kept_tokens(rest), 1, measure) <= room {
+      } else if not is_dropped(step) and columns_needed(built_tokens(rest), 1, measure) <= room {
         what_fits_fits_as_written(room, rest, inner, 1, measure)
       }
     }
 
     after = page_after(step.token, is_flat, page, measure)
-    kept_after = Page { ..after, flat_depth: kept_depth(inner, after.flat_depth) }
-    is_kept_flat = is_flat_at(kept_tokens(steps), kept_page, width, measure)
+    built_after = Page { ..after, flat_depth: built_depth(inner, after.flat_depth) }
+    is_built_flat = is_flat_at(built_tokens(steps), built_page, width, measure)
     if is_dropped(step) {
-      prove identical(kept_after, kept_page)
+      prove identical(built_after, built_page)
     } else {
-      prove identical(page_after(step.token, is_kept_flat, kept_page, measure), kept_after)
+      prove identical(page_after(step.token, is_built_flat, built_page, measure), built_after)
       prove identical(
-        output_of(step.token, is_kept_flat, kept_page),
+        output_of(step.token, is_built_flat, built_page),
         output_of(step.token, is_flat, page),
       )
     }

@@ -8,7 +8,7 @@ part of proved
 // Places the comments among these steps, and gives each group the choice that it then has.
 spec fn placed_steps(steps: [Step], wait: Wait<Int>, depth: Int) -> [Step] {
   step = steps.first() else return plain_steps(spelled(moved([], wait)))
-  inner = depth_after(steps, wait, depth)
+  inner = unbroken_depth_after(steps, wait, depth)
   own: [Step] = if step.token is :group | :end_group {
     [if depth == 0 and inner == 0 { Step { ..step, choice: :must_break } } else { step }]
   } else {
@@ -18,7 +18,7 @@ spec fn placed_steps(steps: [Step], wait: Wait<Int>, depth: Int) -> [Step] {
   own + placed_steps(steps[1..], wait_after(step.token, wait), inner)
 }
 
-spec fn depth_after(steps: [Step], wait: Wait<Int>, depth: Int) -> Int {
+spec fn unbroken_depth_after(steps: [Step], wait: Wait<Int>, depth: Int) -> Int {
   step = steps.first() else return depth
   match step.token {
     :group if not lands_in(steps[1..], 1, wait) => depth + 1
@@ -41,11 +41,11 @@ proof fn spelling_splits(first: [Token<Int>], second: [Token<Int>]) {
   if not first.is_empty() { spelling_splits(first[1..], second) }
 }
 
-proof fn plain_steps_are_kept(tokens: [Token<Int>], rest: [Step]) {
+proof fn plain_steps_have_all_their_tokens(tokens: [Token<Int>], rest: [Step]) {
   claim identical(all_tokens(plain_steps(tokens) + rest), tokens + all_tokens(rest))
-  claim identical(kept_tokens(plain_steps(tokens) + rest), tokens + kept_tokens(rest))
+  claim identical(built_tokens(plain_steps(tokens) + rest), tokens + built_tokens(rest))
 
-  if not tokens.is_empty() { plain_steps_are_kept(tokens[1..], rest) }
+  if not tokens.is_empty() { plain_steps_have_all_their_tokens(tokens[1..], rest) }
 }
 
 proof fn plain_steps_split(first: [Token<Int>], second: [Token<Int>]) {
@@ -62,20 +62,20 @@ proof fn placed_steps_are_as_written(steps: [Step], wait: Wait<Int>, depth: Int)
 
   if steps.first() is some(step) {
     after = wait_after(step.token, wait)
-    inner = depth_after(steps, wait, depth)
+    inner = unbroken_depth_after(steps, wait, depth)
     spelling_splits(released(step.token, wait), moved(all_tokens(steps[1..]), after))
-    plain_steps_are_kept(
+    plain_steps_have_all_their_tokens(
       spelled(released(step.token, wait)),
       placed_steps(steps[1..], after, inner),
     )
     placed_steps_are_as_written(steps[1..], after, inner)
   } else {
-    plain_steps_are_kept(spelled(moved([], wait)), [])
+    plain_steps_have_all_their_tokens(spelled(moved([], wait)), [])
   }
 }
 
 proof fn no_comment_is_dropped(steps: [Step]) {
-  claim has_comment(kept_tokens(steps)) == has_comment(all_tokens(steps))
+  claim has_comment(built_tokens(steps)) == has_comment(all_tokens(steps))
 
   if not steps.is_empty() { no_comment_is_dropped(steps[1..]) }
 }
@@ -104,7 +104,7 @@ proof fn landing_ignores_dropped_groups(
 ) {
   require has_true_choices(steps, open) and 0 <= depth <= open.size
   require depth == 0 or open[depth - 1] is :flat_or_broken
-  claim lands_within(kept_tokens(steps), kept_depth(open, depth), is_waiting)
+  claim lands_within(built_tokens(steps), built_depth(open, depth), is_waiting)
     == lands_within(all_tokens(steps), depth, is_waiting)
 
   if steps.first() is some(step) and depth > 0 {
@@ -118,19 +118,25 @@ proof fn landing_ignores_dropped_groups(
   }
 }
 
-// What the inductions below keep true.
-spec fn is_between_steps(steps: [Step], open: [Choice], wait: Wait<Int>, depth: Int) -> Bool {
+// Whether the open groups, the waiting comments and `depth` agree with the steps that are left. The
+// inductions below keep this true.
+spec fn is_consistent(steps: [Step], open: [Choice], wait: Wait<Int>, depth: Int) -> Bool {
   has_true_choices(steps, open)
     and 0 <= depth <= open.size
     and not lands_in(steps, depth, wait)
     and has_no_groups(wait.held)
 }
 
-proof fn one_step(steps: [Step], open: [Choice], wait: Wait<Int>, depth: Int) {
-  require steps.size > 0 and is_between_steps(steps, open, wait, depth)
+proof fn the_next_step_stays_consistent(
+  steps: [Step],
+  open: [Choice],
+  wait: Wait<Int>,
+  depth: Int,
+) {
+  require steps.size > 0 and is_consistent(steps, open, wait, depth)
 
-  spec inner = depth_after(steps, wait, depth)
-  claim is_between_steps(
+  spec inner = unbroken_depth_after(steps, wait, depth)
+  claim is_consistent(
     steps[1..],
     open_after(steps[0], open),
     wait_after(steps[0].token, wait),
@@ -141,22 +147,30 @@ proof fn one_step(steps: [Step], open: [Choice], wait: Wait<Int>, depth: Int) {
   a_landing_is_in_outer_groups(all_tokens(steps[1..]), 1, depth, not wait.held.is_empty())
 }
 
-// The tokens whose groups neither `group` nor the placer drops.
-spec fn twice_kept(steps: [Step], open: [Choice], wait: Wait<Int>, depth: Int) -> [Token<Int>] {
-  kept(kept_tokens(steps), not wait.held.is_empty(), kept_depth(open, depth))
+// The tokens that `moved` is given, once `group` and the placer have each dropped their groups.
+spec fn tokens_to_move(steps: [Step], open: [Choice], wait: Wait<Int>, depth: Int) -> [Token<Int>] {
+  without_broken_groups(built_tokens(steps), not wait.held.is_empty(), built_depth(open, depth))
 }
 
-proof fn one_kept_step(steps: [Step], open: [Choice], wait: Wait<Int>, depth: Int) {
-  require steps.size > 0 and is_between_steps(steps, open, wait, depth)
+proof fn the_next_token_is_moved_unless_dropped(
+  steps: [Step],
+  open: [Choice],
+  wait: Wait<Int>,
+  depth: Int,
+) {
+  require steps.size > 0 and is_consistent(steps, open, wait, depth)
 
   spec token = steps[0].token
-  spec inner = depth_after(steps, wait, depth)
-  spec rest = twice_kept(steps[1..], open_after(steps[0], open), wait_after(token, wait), inner)
+  spec inner = unbroken_depth_after(steps, wait, depth)
+  spec rest = tokens_to_move(steps[1..], open_after(steps[0], open), wait_after(token, wait), inner)
   spec is_gone =
     is_dropped(steps[0]) or (token is :group | :end_group and depth == 0 and inner == 0)
-  claim identical(twice_kept(steps, open, wait, depth), if is_gone { rest } else { [token] + rest })
+  claim identical(
+    tokens_to_move(steps, open, wait, depth),
+    if is_gone { rest } else { [token] + rest },
+  )
 
-  one_step(steps, open, wait, depth)
+  the_next_step_stays_consistent(steps, open, wait, depth)
   if token is :group and not is_dropped(steps[0]) {
     landing_ignores_dropped_groups(
       steps[1..],
@@ -168,28 +182,28 @@ proof fn one_kept_step(steps: [Step], open: [Choice], wait: Wait<Int>, depth: In
 }
 
 proof fn placed_steps_are_built(steps: [Step], open: [Choice], wait: Wait<Int>, depth: Int) {
-  require is_between_steps(steps, open, wait, depth)
+  require is_consistent(steps, open, wait, depth)
   claim identical(
-    kept_tokens(placed_steps(steps, wait, depth)),
-    spelled(moved(twice_kept(steps, open, wait, depth), wait)),
+    built_tokens(placed_steps(steps, wait, depth)),
+    spelled(moved(tokens_to_move(steps, open, wait, depth), wait)),
   )
 
   if steps.first() is some(step) {
     after = wait_after(step.token, wait)
-    inner = depth_after(steps, wait, depth)
-    one_step(steps, open, wait, depth)
-    one_kept_step(steps, open, wait, depth)
+    inner = unbroken_depth_after(steps, wait, depth)
+    the_next_step_stays_consistent(steps, open, wait, depth)
+    the_next_token_is_moved_unless_dropped(steps, open, wait, depth)
     spelling_splits(
       released(step.token, wait),
-      moved(twice_kept(steps[1..], open_after(step, open), after, inner), after),
+      moved(tokens_to_move(steps[1..], open_after(step, open), after, inner), after),
     )
-    plain_steps_are_kept(
+    plain_steps_have_all_their_tokens(
       spelled(released(step.token, wait)),
       placed_steps(steps[1..], after, inner),
     )
     placed_steps_are_built(steps[1..], open_after(step, open), after, inner)
   } else {
-    plain_steps_are_kept(spelled(moved([], wait)), [])
+    plain_steps_have_all_their_tokens(spelled(moved([], wait)), [])
   }
 }
 
@@ -250,7 +264,7 @@ proof fn a_landing_is_a_forced_line(steps: [Step], wait: Wait<Int>, depth: Int, 
 
   if steps.first() is some(step) {
     after = wait_after(step.token, wait)
-    inner = depth_after(steps, wait, depth)
+    inner = unbroken_depth_after(steps, wait, depth)
     change = Int(step.token is :group) - Int(step.token is :end_group)
     a_landing_is_a_forced_line(steps[1..], after, inner, within + change)
     if change == 0 {
@@ -288,7 +302,7 @@ proof fn placed_choices_are_true(
   wait: Wait<Int>,
   depth: Int,
 ) {
-  require is_between_steps(steps, open, wait, depth) and now.size == open.size
+  require is_consistent(steps, open, wait, depth) and now.size == open.size
   require every i, choice in now {
     choice == if i < depth { open[i] } else { :must_break }
   }
@@ -297,10 +311,10 @@ proof fn placed_choices_are_true(
 
   if steps.first() is some(step) {
     after = wait_after(step.token, wait)
-    inner = depth_after(steps, wait, depth)
+    inner = unbroken_depth_after(steps, wait, depth)
     rest = placed_steps(steps[1..], after, inner)
     own = if inner == 0 { Step { ..step, choice: :must_break } } else { step }
-    one_step(steps, open, wait, depth)
+    the_next_step_stays_consistent(steps, open, wait, depth)
     placed_choices_are_true(steps[1..], open_after(step, open), open_after(own, now), after, inner)
     if step.token is :group {
       a_landing_is_a_forced_line(steps[1..], after, inner, 1)
@@ -338,7 +352,7 @@ proof fn dropping_groups_around_comments_changes_nothing(
   require has_true_choices(steps, [])
   claim identical(
     printed_as_written(placed_as_written(all_tokens(steps)), Page {}, width, measure),
-    printed(placed(kept_tokens(steps)), Page {}, width, measure),
+    printed(placed(built_tokens(steps)), Page {}, width, measure),
   )
 
   no_comment_is_dropped(steps)

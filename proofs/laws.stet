@@ -165,7 +165,7 @@ proof fn tokens_around(before: [Doc<Int>], doc: Doc<Int>, after: [Doc<Int>]) {
   )
 }
 
-proof fn joining_splits(first: [Doc<Int>], second: [Doc<Int>], third: [Doc<Int>]) {
+proof fn joining_splits_in_three(first: [Doc<Int>], second: [Doc<Int>], third: [Doc<Int>]) {
   claim identical(
     joined_tokens(first + second + third),
     joined_tokens(first) + joined_tokens(second) + joined_tokens(third),

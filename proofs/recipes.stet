@@ -40,19 +40,19 @@ spec fn enclosed(first: Token<Int>, inner: [Step], last: Token<Int>, choice: Cho
   [Step { token: first, choice }] + inner + [Step { token: last, choice }]
 }
 
-// Any group among these tokens is kept.
+// No group among these tokens is dropped.
 spec fn plain_steps(tokens: [Token<Int>]) -> [Step] {
   token = tokens.first() else return []
   [Step { token, choice: :flat_or_broken }] + plain_steps(tokens[1..])
 }
 
 spec fn is_built_from(doc: Doc<Int>, steps: [Step], choice: Choice) -> Bool {
-  identical(doc.tokens(), kept_tokens(steps)) and doc.choice() == choice
+  identical(doc.tokens(), built_tokens(steps)) and doc.choice() == choice
 }
 
 proof fn steps_split(first: [Step], second: [Step]) {
   claim identical(all_tokens(first + second), all_tokens(first) + all_tokens(second))
-  claim identical(kept_tokens(first + second), kept_tokens(first) + kept_tokens(second))
+  claim identical(built_tokens(first + second), built_tokens(first) + built_tokens(second))
 
   if not first.is_empty() { steps_split(first[1..], second) }
 }
@@ -61,10 +61,10 @@ proof fn enclosed_tokens(first: Token<Int>, inner: [Step], last: Token<Int>, cho
   spec steps = enclosed(first, inner, last, choice)
   claim identical(all_tokens(steps), [first] + all_tokens(inner) + [last])
   claim identical(
-    kept_tokens(steps),
-    kept_tokens([Step { token: first, choice }])
-      + kept_tokens(inner)
-      + kept_tokens([Step { token: last, choice }]),
+    built_tokens(steps),
+    built_tokens([Step { token: first, choice }])
+      + built_tokens(inner)
+      + built_tokens([Step { token: last, choice }]),
   )
 
   steps_split([Step { token: first, choice }] + inner, [Step { token: last, choice }])
@@ -75,7 +75,7 @@ proof fn text_steps(content: Str, rest: [Step], open: [Choice], depth: Int) {
 
   spec steps = plain_steps(tokens_of_text<Int>(content))
   claim identical(all_tokens(steps), tokens_of_text<Int>(content))
-  claim identical(kept_tokens(steps), tokens_of_text<Int>(content))
+  claim identical(built_tokens(steps), tokens_of_text<Int>(content))
   claim if depth > 0 and (content.has('\n') or is_forced_within(rest, depth)) {
     is_forced_within(steps + rest, depth)
   }
@@ -89,19 +89,19 @@ proof fn text_steps(content: Str, rest: [Step], open: [Choice], depth: Int) {
 
 // How the tokens of a recipe's steps follow from those of its parts.
 proof fn pruning_a_recipe(recipe: Recipe) {
-  spec kept = kept_tokens(steps_of(recipe))
+  spec tokens = built_tokens(steps_of(recipe))
   claim match recipe {
     :concat(_) => true
     :nest(spaces, inner) =>
-      identical(kept, [:indent(:by(spaces))] + kept_tokens(steps_of(inner)) + [:end_indent])
+      identical(tokens, [:indent(:by(spaces))] + built_tokens(steps_of(inner)) + [:end_indent])
     :align(inner) =>
-      identical(kept, [:indent(:to_column)] + kept_tokens(steps_of(inner)) + [:end_indent])
+      identical(tokens, [:indent(:to_column)] + built_tokens(steps_of(inner)) + [:end_indent])
     :group(inner) if choice_of(inner) is :flat_or_broken =>
-      identical(kept, [:group] + kept_tokens(steps_of(inner)) + [:end_group])
-    :group(inner) => identical(kept, kept_tokens(steps_of(inner)))
+      identical(tokens, [:group] + built_tokens(steps_of(inner)) + [:end_group])
+    :group(inner) => identical(tokens, built_tokens(steps_of(inner)))
     :annotate(label, inner) =>
-      identical(kept, [:begin(label)] + kept_tokens(steps_of(inner)) + [:end(label)])
-    else => identical(kept, written(recipe))
+      identical(tokens, [:begin(label)] + built_tokens(steps_of(inner)) + [:end(label)])
+    else => identical(tokens, written(recipe))
   }
 
   match recipe {
@@ -117,7 +117,7 @@ proof fn pruning_a_recipe(recipe: Recipe) {
 proof fn joining_built_parts(docs: [Doc<Int>], parts: [Recipe]) {
   require docs.size == parts.size
   require every i, doc in docs { is_built_from(doc, steps_of(parts[i]), choice_of(parts[i])) }
-  claim identical(joined_tokens(docs), kept_tokens(steps_of_parts(parts)))
+  claim identical(joined_tokens(docs), built_tokens(steps_of_parts(parts)))
   claim (choice_of_parts(parts) is :must_break) == docs.any(doc => doc.choice() is :must_break)
   claim (choice_of_parts(parts) is not :nothing) == docs.any(doc => doc.choice() is not :nothing)
 

@@ -30,10 +30,10 @@ test "a group that doesn't fit is decided without looking past the width" {
   expect beginning(doc, 4, 3, size_unless_too_far) == "a\nbcd"
 }
 
-test "a space is kept or dropped without looking past the end of its line" {
+test "a space is printed or dropped without looking past the end of its line" {
   space: Doc = group(line())
-  kept = concat([text("a"), space, text("b"), line(), text("too far")])
-  expect beginning(kept, 80, 3, size_unless_too_far) == "a b"
+  printed = concat([text("a"), space, text("b"), line(), text("too far")])
+  expect beginning(printed, 80, 3, size_unless_too_far) == "a b"
 
   dropped = concat([annotate((), concat([text("a"), space])), line(), text("too far")])
   expect beginning(dropped, 80, 3, size_unless_too_far) == "a"

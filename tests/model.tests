@@ -134,8 +134,8 @@ fn modeled(shape: Shape, width: Int) -> Annotated<Int> {
 }
 
 fn without_stray_spaces(line: Str) -> Text {
-  kept = line.trim_end_chars(marks)
-  with_spaces_as(kept, " ") + with_spaces_as(line[kept.size..], "")
+  solid = line.trim_end_chars(marks)
+  with_spaces_as(solid, " ") + with_spaces_as(line[solid.size..], "")
 }
 
 fn with_spaces_as(text: Str, space: Str) -> Text {

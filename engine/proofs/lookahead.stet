@@ -14,7 +14,7 @@ spec fn fits_from<A: Owned>(
 }
 
 // Whether each of these groups is directly inside the one before.
-spec fn are_nested<A: Owned>(groups: [Place], all: [Token<A>]) -> Bool {
+spec fn each_is_inside_the_last<A: Owned>(groups: [Place], all: [Token<A>]) -> Bool {
   every i in 1..groups.size {
     group_end(all, groups[i].at) == group_end(all, groups[i - 1].at + 1)
   }
