@@ -206,8 +206,7 @@ line, and needs no search.
 
 ## What's proved
 `layout`, `render` and `render_annotated` are proved to give exactly the layout that definitions/
-defines. These laws are proved of that layout, at every width. They're in proved.stet,
-comment_laws.stet and space_laws.stet.
+defines. These laws are proved of that layout, at every width. They're in laws/.
 - Your text comes out complete and in order, and so do the annotations of a document with no
   comments. Only whitespace, conditional text and repeated markers vary. A newline inside `text`
   comes out as it is, with no indentation after it.

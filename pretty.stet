@@ -181,7 +181,7 @@ pub fn group<A: Owned>(doc: Doc<A>) -> Doc<A> {
   }
 
   // A group that has to break is the same as none. So is one with nothing of its own to decide,
-  // since if it fits on one line, then so does each group inside it. proved.stet has the law.
+  // since if it fits on one line, then so does each group inside it. See laws/groups.stet.
   if doc.choice() is :flat_or_broken { Doc { root: doc.root.grouped() } } else { doc }
 }
 

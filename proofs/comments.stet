@@ -1,4 +1,4 @@
-// The inductions behind comment_laws.stet.
+// The inductions behind laws/comments.stet.
 
 part of proved
 

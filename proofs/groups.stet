@@ -1,4 +1,4 @@
-// Shows that the groups which `group` drops make no difference.
+// Shows that the groups which `group` drops make no difference, for laws/groups.stet.
 //
 // A recipe's tokens are listed with the choice of each group, so that one induction can follow the
 // tokens as they were written and those that are built. In it, `open` has the choices of the

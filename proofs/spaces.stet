@@ -1,4 +1,4 @@
-// The inductions behind space_laws.stet.
+// The inductions behind laws/spaces.stet.
 
 part of proved
 

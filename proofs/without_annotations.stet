@@ -1,4 +1,5 @@
-// Shows that annotations make no difference to where comments are placed.
+// Shows that annotations make no difference to where comments are placed, to what fits or to what's
+// printed, for laws/alike.stet.
 
 part of proved
 
@@ -109,4 +110,55 @@ proof fn words_are_bare(marker: Str, words: [List<u8>], is_first: Bool) {
   claim identical(bare_tokens(tokens), tokens)
 
   if not words.is_empty() { words_are_bare(marker, words[1..], false) }
+}
+
+proof fn fitting_ignores_annotations(
+  tokens: [Token<Int>],
+  flat_depth: Int,
+  measure: fn(Str) -> Int,
+) {
+  claim columns_needed(bare_tokens(tokens), flat_depth, measure)
+    == columns_needed(tokens, flat_depth, measure)
+
+  if not tokens.is_empty() {
+    fitting_ignores_annotations(tokens[1..], flat_depth - 1, measure)
+    fitting_ignores_annotations(tokens[1..], flat_depth, measure)
+    fitting_ignores_annotations(tokens[1..], flat_depth + 1, measure)
+    fitting_ignores_annotations(tokens[1..], 0, measure)
+    fitting_ignores_annotations(tokens[1..], 1, measure)
+  }
+}
+
+proof fn bare_tokens_step(tokens: [Token<Int>]) {
+  require not tokens.is_empty()
+  claim if tokens[0] is :begin(_) | :end(_) {
+    identical(bare_tokens(tokens), bare_tokens(tokens[1..]))
+  } else {
+    identical(bare_tokens(tokens), [tokens[0]] + bare_tokens(tokens[1..]))
+  }
+}
+
+proof fn events_ignore_annotations(
+  tokens: [Token<Int>],
+  page: Page,
+  width: Int,
+  measure: fn(Str) -> Int,
+) {
+  spec whole = printed(tokens, page, width, measure)
+  spec bare = printed(bare_tokens(tokens), page, width, measure)
+  claim starts_blank(whole) == starts_blank(bare)
+  claim identical(bare_outputs(trimmed(whole)), trimmed(bare))
+
+  if tokens.first() is some(token) {
+    bare_tokens_step(tokens)
+    fitting_ignores_annotations(tokens[1..], 1, measure)
+    after = page_after(token, is_flat_at(tokens, page, width, measure), page, measure)
+    events_ignore_annotations(tokens[1..], after, width, measure)
+  }
+}
+
+proof fn text_ignores_annotations(outputs: [Output<Int>], measure: fn(Str) -> Int) {
+  claim text_of(bare_outputs(outputs), measure) == text_of(outputs, measure)
+
+  if not outputs.is_empty() { text_ignores_annotations(outputs[1..], measure) }
 }
