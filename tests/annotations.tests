@@ -1,20 +1,7 @@
 import pretty {
   Doc, Span, annotate, comment, concat, empty, group, if_broken, line, nest, text, wrapped_comment,
 }
-
-fn tagged(doc: Doc<Text>, width: Int) -> Text {
-  var out = ""
-  for event in doc.layout(width) {
-    match event {
-      :text(content) => out.add(content)
-      :new_line(indent) => out.add("\n" + " ".repeat(indent))
-      :begin(tag) => out.add("<{tag}>")
-      :end(tag) => out.add("</{tag}>")
-    }
-  }
-
-  out
-}
+import ./helpers { tagged }
 
 test "annotations nest around their text, across line breaks" {
   inner: Doc<Text> = annotate("b", text("x"))
@@ -25,11 +12,11 @@ test "annotations nest around their text, across line breaks" {
 
 test "an annotation around nothing still comes out" {
   expect tagged(annotate("a", empty()), 80) == "<a></a>"
-  expect tagged(group(annotate("a", if_broken(","))), 80) == "<a></a>"
+  expect tagged<Text>(group(annotate("a", if_broken(","))), 80) == "<a></a>"
 }
 
 test "indentation comes before an annotation, and an empty one leaves its line blank" {
-  expect tagged(nest(2, concat([line(), annotate("a", text("x"))])), 80) == "\n  <a>x</a>"
+  expect tagged<Text>(nest(2, concat([line(), annotate("a", text("x"))])), 80) == "\n  <a>x</a>"
   expect tagged(nest(2, concat([line(), annotate("a", empty()), line()])), 80) == "\n<a></a>\n"
 }
 
@@ -80,7 +67,8 @@ test "annotations follow their comment, and don't gain the text that it waited p
 test "an annotation around just a comment has one span, whatever else prints nothing there" {
   note: Doc<Text> = group(nest(2, concat([text(""), comment("# c"), comment(""), text("")])))
   doc: Doc<Text> = annotate("a", annotate("b", note))
-  expect tagged(concat([doc, text("x"), doc]), 80) == "x <a><b># c</b></a>\n  <a><b># c</b></a>"
+  expect tagged<Text>(concat([doc, text("x"), doc]), 80)
+    == "x <a><b># c</b></a>\n  <a><b># c</b></a>"
 }
 
 test "conditional text that prints nothing leaves an empty span beside a comment's" {

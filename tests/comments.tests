@@ -5,10 +5,9 @@ import pretty {
 import random
 import sim
 import tasks
+import ./helpers { pair, shown }
 import ./shapes { Width, busy_shape, doc_of }
 
-fn shown(parts: [Doc], width: Int = 80) -> Text { concat(parts).render(width) }
-fn pair(first: Str, second: Str) -> Doc { group(concat([text(first), line(), text(second)])) }
 fn arguments(items: [Doc]) -> Doc { comma_list("(", items, ")", trailing_comma: true) }
 
 test "a comment lands after the comma, and breaks its list" {

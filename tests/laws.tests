@@ -2,24 +2,10 @@
 
 import pretty { Doc, bracket, comma_list, concat, empty, fill, hang, join, spread }
 import random
+import ./helpers { tagged }
 import ./shapes { Shape, Width, busy_shape, doc_of, rewritten, with_comments }
 
-// Every event, with the annotations in brackets.
-fn marked(doc: Doc<Int>, width: Int) -> Text {
-  var out = ""
-  for event in doc.layout(width) {
-    match event {
-      :text(content) => out.add(content)
-      :new_line(indent) => out.add("\n" + " ".repeat(indent))
-      :begin(label) => out.add("[{label}:")
-      :end(label) => out.add(":{label}]")
-    }
-  }
-
-  out
-}
-
-// What `marked` has to give at every width, apart from whitespace and conditional text.
+// What `tagged` has to give at every width, apart from whitespace and conditional text.
 fn fixed_content(shape: Shape) -> Text {
   match shape {
     :word(word) => word.text
@@ -27,7 +13,7 @@ fn fixed_content(shape: Shape) -> Text {
     :comment(_) | :wrapped_comment(_) => panic("comments move, so coverage.tests checks those")
     :concat(parts) => parts.map(part => fixed_content(part)).join("")
     :nest(_, inner) | :align(inner) | :group(inner) => fixed_content(inner)
-    :annotate(label, inner) => "[{label}:{fixed_content(inner)}:{label}]"
+    :annotate(label, inner) => "<{label}>{fixed_content(inner)}</{label}>"
   }
 }
 
@@ -47,7 +33,7 @@ test "at every width, the same text comes out inside the same annotations" (
 ) {
   var rng = random.new(seed)
   shape = without_conditionals(busy_shape(edit rng))
-  expect without_whitespace(marked(doc_of(shape), width))
+  expect without_whitespace(tagged(doc_of(shape), width))
     == without_whitespace(fixed_content(shape))
 }
 
@@ -66,10 +52,10 @@ test "a concatenation can be regrouped" (seed: u32, width: Width) {
   a = doc_of(busy_shape(edit rng, 2))
   b = doc_of(busy_shape(edit rng, 2))
   c = doc_of(busy_shape(edit rng, 2))
-  expected = marked(concat([a, b, c]), width)
-  expect marked(concat([concat([a, b]), c]), width) == expected
-  expect marked(concat([a, concat([b, c])]), width) == expected
-  expect marked(concat([empty(), a, concat([b]), c, empty()]), width) == expected
+  expected = tagged(concat([a, b, c]), width)
+  expect tagged(concat([concat([a, b]), c]), width) == expected
+  expect tagged(concat([a, concat([b, c])]), width) == expected
+  expect tagged(concat([empty(), a, concat([b]), c, empty()]), width) == expected
 }
 
 // Each combinator that takes documents, given these parts. Any that are missing are empty.
@@ -99,7 +85,7 @@ test "a combinator lays out its parts alike, however they're annotated or regrou
   regrouped = combinations(shapes, shape => :concat([:concat([]), shape]))
   for at, doc in given {
     expect annotated[at].render(width) == doc.render(width)
-    expect marked(regrouped[at], width) == marked(doc, width)
+    expect tagged(regrouped[at], width) == tagged(doc, width)
   }
 }
 

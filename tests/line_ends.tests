@@ -1,16 +1,13 @@
 // The characters that end a line comment in some language, and so mustn't be printed inside one.
 
-import pretty {
-  Doc, comment, concat, fill, group, if_broken, line, paragraph, text, wrapped_comment,
-}
+import pretty { comment, concat, fill, group, if_broken, line, paragraph, text, wrapped_comment }
 import random
 import sim
 import tasks
+import ./helpers { shown }
 import ./shapes { Width }
 
 const line_ends: List<Text> = ["\n", "\r", "\u{85}", "\u{2028}", "\u{2029}"]
-
-fn shown(parts: [Doc], width: Int = 80) -> Text { concat(parts).render(width) }
 
 test "a line end in a kept comment or a marker is refused, even at its end" {
   sim.allow_panics(3)

@@ -1,8 +1,9 @@
-import pretty { Doc, align, comment, concat, group, hard_line, line, nest, text, wrapped_comment }
+import pretty { Doc, align, comment, concat, hard_line, nest, text, wrapped_comment }
 import random
 import sim
 import tasks
 import unicode
+import ./helpers { pair }
 import ./shapes { Width, busy_shape, doc_of, with_comments }
 
 fn bytes(content: Str) -> Int { content.size }
@@ -16,8 +17,6 @@ fn pixels(content: Str) -> Int {
     else => 10
   })
 }
-
-fn pair(first: Str, second: Str) -> Doc { group(concat([text(first), line(), text(second)])) }
 
 test "by default, width is a terminal's columns" {
   expect pair("日本", "e\u{301}").render(6) == "日本 e\u{301}"

@@ -5,22 +5,13 @@ import pretty {
   spread, text, wrapped_comment,
 }
 import random
+import ./helpers { events, shown }
 import ./shapes { Width, busy_shape, doc_of, with_comments }
 
-fn shown(parts: [Doc<Int>], width: Int = 80) -> Text { concat(parts).render(width) }
-fn space() -> Doc<Int> { group(line()) }
-
-fn events(doc: Doc<Int>) -> List<Text> {
-  doc.layout(80).map(event => match event {
-    :text(content) => "'{content}'"
-    :new_line(indent) => "line {indent}"
-    :begin(label) => "begin {label}"
-    :end(label) => "end {label}"
-  })
-}
+fn space<A: Owned>() -> Doc<A> { group(line()) }
 
 test "a space at the end of a line is dropped, but counts toward fitting" {
-  parts: List<Doc<Int>> = [spread([text("class A"), empty()]), hard_line(), text("end")]
+  parts: List<Doc> = [spread([text("class A"), empty()]), hard_line(), text("end")]
   expect shown(parts, each(80, 8)) == "class A\nend"
   expect shown(parts, 7) == "class A\n\nend"
 }
@@ -28,7 +19,7 @@ test "a space at the end of a line is dropped, but counts toward fitting" {
 test "spaces are dropped from the end of the last line, and not from its middle" {
   doc: Doc<Int> = spread([text("a"), empty(), text("b"), empty(), empty()])
   expect doc.render(80) == "a  b"
-  expect events(doc) == ["'a'", "' '", "' '", "'b'"]
+  expect events(doc) == ["a", " ", " ", "b"]
 }
 
 test "an empty filled part leaves no space at the end of its line" {
@@ -41,7 +32,7 @@ test "a line that's left with nothing isn't indented" {
   body: Doc<Int> = concat([hard_line(), spread([empty(), empty()]), hard_line(), text("x")])
   doc: Doc<Int> = concat([text("\{"), nest(2, body), hard_line(), text("}")])
   expect doc.render(80) == "\{\n\n  x\n}"
-  expect events(doc) == ["'\{'", "line 0", "line 2", "'x'", "line 0", "'}'"]
+  expect events(doc) == ["\{", "\n", "\n  ", "x", "\n", "}"]
 }
 
 test "a dropped space counts toward the column of an alignment" {
@@ -56,7 +47,7 @@ test "spans and events leave out a dropped space" {
   expect annotated.text == "a\nb"
   expect annotated.spans
     == [Span { annotation: 1, start: 0, end: 1 }, Span { annotation: 2, start: 2, end: 3 }]
-  expect events(doc) == ["begin 1", "'a'", "end 1", "line 0", "begin 2", "'b'", "end 2"]
+  expect events(doc) == ["<1>", "a", "</1>", "\n", "<2>", "b", "</2>"]
 }
 
 test "an annotation around or after dropped spaces is empty, at the end of its line" {
@@ -70,7 +61,7 @@ test "an annotation around or after dropped spaces is empty, at the end of its l
 
 test "spaces that stay keep their indentation and their annotations" {
   doc: Doc<Int> = nest(2, concat([hard_line(), space(), annotate(1, space()), text("a")]))
-  expect events(doc) == ["line 2", "' '", "begin 1", "' '", "end 1", "'a'"]
+  expect events(doc) == ["\n  ", " ", "<1>", " ", "</1>", "a"]
 }
 
 test "a space is dropped before empty text, and before a newline in text" {
