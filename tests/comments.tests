@@ -96,6 +96,9 @@ test "no space goes before a comment on a line with no text" {
   expect shown([text("x"), nest(2, concat([line(), text(""), comment("# a"), comment("# b")]))])
     == "x\n  # a\n  # b"
   expect shown([comment("# a"), text("x\n")]) == "x\n# a"
+}
+
+test "a space goes before a comment after a tab, or after a flat line's space" {
   expect shown([text("\t"), comment("# a")]) == "\t # a"
   expect shown([group(line()), comment("# a")]) == "  # a"
 }
@@ -106,12 +109,6 @@ test "a tab has no width, and comments after one are lined up with spaces" {
 
 test "an empty comment is the empty document" {
   expect shown([group(concat([text("x"), comment(""), line(), text("y")]))]) == "x y"
-}
-
-test "a comment with a newline is refused" {
-  sim.allow_panics(1)
-  content = each("\n", "// a\nb")
-  expect tasks.isolated(() => shown([comment(content)])) fails tasks.StopReport { .. }
 }
 
 test "a wrapped comment has as many words on each line as fit, and at least one" {

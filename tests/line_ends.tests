@@ -5,13 +5,14 @@ import random
 import sim
 import tasks
 import ./helpers { shown }
-import ./shapes { Width }
+import ./shapes { Width, one_of }
 
 const line_ends: List<Text> = ["\n", "\r", "\u{85}", "\u{2028}", "\u{2029}"]
 
 test "a line end in a kept comment or a marker is refused, even at its end" {
-  sim.allow_panics(3)
-  end = line_ends[each(0..5)]
+  sim.allow_panics(4)
+  end = each(line_ends)
+  expect tasks.isolated(() => shown([comment(end)])) fails tasks.StopReport { .. }
   expect tasks.isolated(() => shown([comment("// c{end}drop()")])) fails tasks.StopReport { .. }
   expect tasks.isolated(() => shown([comment("// c{end}")])) fails tasks.StopReport { .. }
   expect tasks.isolated(() => shown([wrapped_comment("//{end}", "c")])) fails tasks.StopReport {
@@ -27,7 +28,7 @@ test "a line end in prose is whitespace between words" {
 }
 
 test "in text and conditional text, only LF is a newline" {
-  end = line_ends[each(1..5)]
+  end = each(line_ends.filter(other => other != "\n"))
   expect shown([group(concat([text("a{end}"), line(), if_broken(end, "{end}b")]))])
     == "a{end} {end}b"
 }
@@ -46,8 +47,8 @@ const lookalikes: List<Text> = [
 // A text with line ends of every kind, and the same text with LF for each.
 fn mixed_text(edit rng: random.Rng, most: Int) -> (Text, Text) {
   pieces = List.filled_by(rng.below(most + 1), _ => match rng.below(4) {
-    0 => line_ends[rng.below(line_ends.size)]
-    1 => lookalikes[rng.below(lookalikes.size)]
+    0 => one_of(line_ends, edit rng)
+    1 => one_of(lookalikes, edit rng)
     else => ["a", "bc", " "][rng.below(3)]
   })
 

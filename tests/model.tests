@@ -205,12 +205,8 @@ test "with every part annotated, each span has exactly the model's bytes" (
   seed: u32,
   width: Width,
 ) {
-  var rng = random.new(seed), label = 0
-  shape = rewritten(busy_shape(edit rng, 3), part => {
-    label += 1
-    :annotate(label, part)
-  })
-
+  var rng = random.new(seed)
+  shape = fully_annotated(busy_shape(edit rng, 3))
   expect doc_of(shape).render_annotated(width) == modeled(shape, width)
 }
 

@@ -19,6 +19,15 @@ pub table Word | text: Str {
 
 pub type OneLine = Word where it is not :two_lines
 
+// What the generators draw from. None of these words has a space, though `with_gaps` adds some.
+const narrow_words: List<OneLine> = [:blank, :short, :medium]
+const one_line_words: List<OneLine> = [:blank, :short, :medium, :long, :wide]
+const prose_words: List<Word> = [:blank, :short, :medium, :long, :wide, :two_lines]
+
+pub fn one_of<T: Owned + Copy>(choices: [T], edit rng: random.Rng) -> T {
+  choices[rng.below(choices.size)]
+}
+
 pub type Shape =
   | word(Word)
   | if_broken(OneLine, OneLine)
@@ -85,9 +94,9 @@ pub fn is_break(shape: Shape) -> Bool { shape is :line | :soft_line | :hard_line
 // Puts a comment before or after some of the parts.
 pub fn with_comments(shape: Shape, edit rng: random.Rng) -> Shape {
   rewritten(shape, part => {
-    words = List.filled_by(rng.below(5), _ => Word.all[rng.below(6)])
+    words = List.filled_by(rng.below(5), _ => one_of(prose_words, edit rng))
     comment: Shape = if rng.below(2) == 0 {
-      :comment(Word.all[rng.below(5)])
+      :comment(one_of(one_line_words, edit rng))
     } else {
       :wrapped_comment(words)
     }
@@ -147,7 +156,7 @@ fn leaf(edit rng: random.Rng) -> Shape {
     1 => :word(:two_lines)
     2..=11 => :line
     12..=19 => :soft_line
-    20..=31 => :if_broken(Word.all[rng.below(5)], Word.all[rng.below(3)])
-    else => :word(Word.all[rng.below(5)])
+    20..=31 => :if_broken(one_of(one_line_words, edit rng), one_of(narrow_words, edit rng))
+    else => :word(one_of(one_line_words, edit rng))
   }
 }
