@@ -242,7 +242,7 @@ Int.
 **Only tested.**
 - How far it reads ahead. On generated documents, it measures no text past the first place that
   settles whether a group fits.
-- Its speed, and very deep documents. test/scale.stet prints a million parts, comments or spaces in
+- Its speed, and very deep documents. test/scale_*.stet print a million parts, comments or spaces in
   many shapes, and test/repeats.stet prints generated ones, without comments, at a width of 80 and
   with no limit. Their time limits catch quadratic time but not a small slowdown.
 - How many spans an annotation has in a document with comments, and which whitespace they cover.

@@ -1,5 +1,5 @@
 // Prints documents that repeat small random patterns, to find the shapes that take quadratic time
-// and that nobody thought to put in scale.stet.
+// and that nobody thought to put in the scale_ scripts.
 
 import pretty { Doc, annotate, concat, empty, group, if_broken, line, nest, soft_line, text }
 import random
