@@ -1,9 +1,18 @@
 # pretty
 
-A width-aware pretty printer for Stet. Describe a document once, and print it at any width. Each
-group stays on one line if it fits, and breaks otherwise.
+This is a pretty printer for Stet. You describe a document once, as text with places where its lines
+may break, and the package prints it to suit any width. It's for programs that show structured text
+to people, such as a code formatter with syntax colours, or a proof assistant with long formulas
+whose terms can be clicked.
 
-Add it to a program with `stet add PATH/TO/THIS/FOLDER local/pretty`.
+## Printing a first document
+Add the package from your program's folder. If you have no program yet, `stet new app tool empty`
+makes one in the folder app.
+```sh
+stet add PATH/TO/THIS/FOLDER local/pretty
+```
+Then put this in src/main.stet, and run it with `stet run`. It prints one document at a width of 80
+columns, where the list fits on a line, and again at 12, where it doesn't.
 
 ```stet
 import local/pretty { Doc, comma_list, concat, text }
@@ -23,7 +32,11 @@ buy(
 )
 ```
 
-## Documents
+## Building a document
+A document is made of text, possible line breaks and *groups*. A group that fits on its line is
+*flat*, and none of its possible breaks is taken. Otherwise it's *broken*: all of its own breaks are
+taken, and each group inside it decides for itself.
+
 | Call | What it prints |
 |-|-|
 | `text(s)`, `empty()` | The text exactly as it is, or nothing |
@@ -46,38 +59,46 @@ buy(
 A line that's outside every group breaks. Layout is greedy, so it may use more lines than it has
 to, and text that can't break still overflows. Documents never change, and are cheap to reuse.
 
-## Annotating a phrase
-`paragraph` drops the whitespace at both of its ends, since prose often ends in a newline that means
-nothing. So two paragraphs side by side run their words together. Put `group(line())` between them,
-and they wrap exactly as one paragraph of all their words does.
+## Getting the output
+| Call | What it returns |
+|-|-|
+| `doc.render(width)` | Plain text. Its lines end with LF, and none is added at its end |
+| `doc.render_annotated(width)` | That `text`, and `spans` with the bytes that each annotation covers. `spans_at(offset)` finds those under a click |
+| `doc.layout(width)` | Events to loop over. Each is worked out when you ask for it, so you can stop early |
+
+An *annotation* is a value of your own, such as a colour or a term's id, that you attach to a part
+of a document. It never changes the layout. This program turns its annotations into tags.
 
 ```stet
-import local/pretty { Doc, annotate, group, join, line, paragraph }
+import local/pretty { Doc, annotate, spread, text }
+
+type Style = keyword | name
 
 fn main() {
-  phrase: Doc<Int> = annotate(1, paragraph("this term"))
-  doc: Doc<Int> = join([paragraph("see "), phrase, paragraph(" for more")], group(line()))
-  Console.print(doc.render(80))
-  Console.print(doc.render(10))
+  // A variable that holds an annotated document needs its type written out.
+  doc: Doc<Style> = spread([annotate(:keyword, text("let")), annotate(:name, text("x"))])
+  var out = ""
+  for event in doc.layout(80) {
+    match event {
+      :text(content) => out.add(content)
+      :new_line(indent) => out.add("\n" + " ".repeat(indent))
+      :begin(style) => out.add("<{style}>")
+      :end(style) => out.add("</{style}>")
+    }
+  }
+
+  Console.print(out)
 }
 ```
 ```text
-see this term for more
-see this
-term for
-more
+<keyword>let</keyword> <name>x</name>
 ```
-Leave out a paragraph that has no words, or the lines on both sides of it will each print.
+demo/main.stet prints an expression in colour, and finds the terms under a click.
 
-## Spaces at the ends of lines
-The printer never leaves a space of its own at the end of a line, even the last one. A flat `line`'s
-space is dropped if no text or comment follows it on its line, and a line that's left with nothing
-isn't indented. So `spread([text("class A"), empty()])` prints `class A`, with no space after it.
-- A dropped space still counts toward whether a group fits, and toward the column of an `align`.
-- It has no event, and spans give positions in what's really printed. An annotation around only
-  dropped spaces comes out as an empty span at the end of its line.
-- Spaces that you write in `text`, `if_broken`, `comment` or a marker are never dropped, since they
-  may be part of a string literal. They count as text, so whatever comes before them stays too.
+Width is counted in a terminal's columns, where a tab or other control character has none. To count
+another way, such as in pixels, pass a named `fn(Str) -> Int` after the width. The width and each
+`:new_line`'s indentation are then in its units, while `nest` still counts spaces. Each piece of
+text is measured separately, so don't split an emoji or a ligature between two.
 
 ## Comments
 Write a comment beside the code that it's about. It waits for the next `line`, `soft_line` or
@@ -113,7 +134,7 @@ connect(
 - Each line of a wrapped comment has as many words as fit, and at least one. With no words, its
   marker prints alone. `comment("")` is the empty document.
 - LF, CR, U+0085, U+2028 and U+2029 are *line ends*, since each ends a comment in some language. One
-  anywhere in a kept comment or a marker panics. In the prose of a wrapped comment or a `paragraph`,
+  anywhere in a `comment` or a marker panics. In the prose of a `wrapped_comment` or a `paragraph`,
   they separate words as ASCII whitespace does, but a no-break space is part of a word.
 - The annotations around a comment cover it where it lands, and not the text that it waited past.
   So one that begins or ends while a comment waits may come out as several spans, each with its own
@@ -122,6 +143,10 @@ connect(
   but empty strings. It starts a line of its own, breaks the list and gets no comma. A trailing
   comma goes after the last element, before any such items. Every other item is an element, even an
   empty one.
+
+If a comment or a marker is computed, or isn't ASCII, Stet may give your program a `slow-guard`
+warning. It only means that the check for line ends is made as the program runs, and it doesn't stop
+a build or a proof.
 
 ### Where a comment isn't safe
 The printer can't know your language's syntax. It only promises that a comment lands at the next
@@ -155,48 +180,40 @@ echo a \
 pwd
 ```
 
-## Output
-| Call | What it returns |
-|-|-|
-| `doc.render(width)` | Plain text |
-| `doc.render_annotated(width)` | That `text`, and `spans` with the bytes that each annotation covers. `spans_at(offset)` finds those under a click |
-| `doc.layout(width)` | Events to loop over. Each is worked out when you ask for it, so you can stop early |
+## Annotating a phrase
+`paragraph` drops the whitespace at both of its ends, since prose often ends in a newline that means
+nothing. So two paragraphs side by side run their words together. Put `group(line())` between them,
+and they wrap exactly as one paragraph of all their words does.
 
 ```stet
-import local/pretty { Doc, annotate, spread, text }
-
-type Style = keyword | name
+import local/pretty { Doc, annotate, group, join, line, paragraph }
 
 fn main() {
-  // A variable that holds an annotated document needs its type written out.
-  doc: Doc<Style> = spread([annotate(:keyword, text("let")), annotate(:name, text("x"))])
-  var out = ""
-  for event in doc.layout(80) {
-    match event {
-      :text(content) => out.add(content)
-      :new_line(indent) => out.add("\n" + " ".repeat(indent))
-      :begin(style) => out.add("<{style}>")
-      :end(style) => out.add("</{style}>")
-    }
-  }
-
-  Console.print(out)
+  phrase: Doc<Int> = annotate(1, paragraph("this term"))
+  doc: Doc<Int> = join([paragraph("see "), phrase, paragraph(" for more")], group(line()))
+  Console.print(doc.render(80))
+  Console.print(doc.render(10))
 }
 ```
 ```text
-<keyword>let</keyword> <name>x</name>
+see this term for more
+see this
+term for
+more
 ```
-demo/main.stet prints an expression in colour, and finds the terms under a click.
+Leave out a paragraph that has no words, or the lines on both sides of it will each print.
 
-Width is counted in a terminal's columns, where a tab or other control character has none. To count
-another way, such as in pixels, pass a named `fn(Str) -> Int` after the width. The width and each
-`:new_line`'s indentation are then in its units, while `nest` still counts spaces. Each piece of
-text is measured separately, so don't split an emoji or a ligature between two.
+## Spaces at the ends of lines
+The printer never leaves a space of its own at the end of a line, even the last one. A flat `line`'s
+space is dropped if no text or comment follows it on its line, and a line that's left with nothing
+isn't indented. So `spread([text("class A"), empty()])` prints `class A`, with no space after it.
+- A dropped space still counts toward whether a group fits, and toward the column of an `align`.
+- It has no event, and spans give positions in what's really printed. An annotation around only
+  dropped spaces comes out as an empty span at the end of its line.
+- Spaces that you write in `text`, `if_broken`, `comment` or a marker are never dropped, since they
+  may be part of a string literal. They count as text, so whatever comes before them stays too.
 
-Only the current line is read ahead. A `:new_line` belongs to the line that it starts, and reads
-enough of that line to tell whether it's blank. A flat `line`'s space reads on in the same way, to
-the next text or the end of its line. A wrapped comment is measured a word at a time.
-
+## Speed
 Time is in proportion to the size of the document and of its output, however deeply it's nested, and
 a million parts take under a second. The exception is a group with conditional text before its first
 line, or with conditional text and no line. A line with one is searched again whenever a decision
@@ -204,30 +221,44 @@ has to read further along it. At worst that multiplies the time by the width, so
 thousands of groups overflow a page that's thousands of columns wide. A trailing comma comes after a
 line, and needs no search.
 
+Only the current line is read ahead. A `:new_line` belongs to the line that it starts, and reads
+enough of that line to tell whether it's blank. A flat `line`'s space reads on in the same way, to
+the next text or the end of its line. A wrapped comment is measured a word at a time.
+
 ## What's proved
-`layout`, `render` and `render_annotated` are proved to give exactly the layout that definitions/
-defines. These laws are proved of that layout, at every width. They're in laws/.
+Stet's prover has checked that `layout`, `render` and `render_annotated` all give exactly the layout
+that a set of plain definitions describes. It has also checked these laws of that layout, for every
+document and every width.
+
+**Text and groups**
 - Your text comes out complete and in order, and so do the annotations of a document with no
-  comments. Only whitespace, conditional text and repeated markers vary. A newline inside `text`
-  comes out as it is, with no indentation after it.
-- A group with a `hard_line`, a newline or a comment's break in it always breaks. Any other is flat
-  exactly when its line can then end within the width, counting dropped spaces but not comments. So
-  only a comment can overflow a flat group's line.
+  comments. The width only changes whitespace, the side of an `if_broken` that's printed, and how
+  often a wrapped comment's marker is repeated.
+- A newline inside `text` comes out as it is, with no indentation after it.
+- A group always breaks if it holds a `hard_line`, a newline or the break that a comment waits for.
+  Any other group is flat exactly when its line can then end within the width, counting dropped
+  spaces but not comments. So only a comment can overflow a flat group's line.
+- It makes no difference to the output how the parts of a `concat` are gathered into smaller ones.
+- Rendering always ends, so long as the function that measures text does.
+
+**Annotations**
+- Adding or removing annotations never changes the rendered text, or any event but their own.
+- Each text and comment is inside exactly the annotations that you wrote around it, in that order.
+- Annotations come out properly nested. Each `:begin` has a span, whose bytes are just what's
+  printed up to its `:end`.
+
+**Comments**
+- Each comment comes out once, in order, just before the break that it waits for or at the end.
+  Nothing follows it on its line. This law takes a wrapped comment as a whole.
+- No line end that you put in a comment is printed. For a `comment` or a marker, that's because it's
+  checked on every call.
+
+**Spaces**
 - A flat `line` prints its space exactly when text or a comment follows it on its line. Dropping
   spaces moves no line break, and takes nothing from the text but spaces at the ends of lines.
 - The printer leaves no space of its own at the end of a line. This law only covers documents that
   have no comments, and no text or conditional text with a space at its end or before a newline. One
   `text("x = ")` anywhere puts a document outside it.
-- Each comment comes out once, in order, just before the break that it waits for or at the end.
-  Nothing follows it on its line. This law takes a wrapped comment as a whole.
-- No line end that you put in a comment is printed: none is in its marker or in any of its words.
-  For a kept comment or a marker, that's because it's checked on every call.
-- Each text and comment is inside exactly the annotations that you wrote around it, in that order.
-- Annotations come out properly nested. Each `:begin` has a span, whose bytes are just what's
-  printed up to its `:end`.
-- Adding or removing annotations never changes the rendered text or the other events.
-- Regrouping a concatenation, at any depth, never changes the events.
-- Rendering ends, if your measure does.
 
 **Where the proofs stop.** They're checked here for `Int` annotations and the default measure, whose
 widths are taken as right. A line's width is taken to be the sum of its pieces' widths. The proofs
@@ -239,22 +270,36 @@ of the package's, Stet proves that again for your own types and measure.
 checked too, so it panics if the nesting, or the total width of all the text, passes the limit of an
 Int.
 
-**Only tested.**
-- How far it reads ahead. On generated documents, it measures no text past the first place that
-  settles whether a group fits.
-- Its speed, and very deep documents. test/scale_*.stet print a million parts, comments or spaces in
-  many shapes, and test/repeats.stet prints generated ones, without comments, at a width of 80 and
-  with no limit. Their time limits catch quadratic time but not a small slowdown.
-- How many spans an annotation has in a document with comments, and which whitespace they cover.
-- That no space of the printer's ends a line, in the documents that the law above leaves out.
-- That comments line up, and that a wrapped one has all of its words, a marker on each line and as
-  many words as fit. definitions/ says how they're built, but no law checks that.
-- That prose is split into words at each line end, and not at a no-break space.
-- Which of a list's items get commas, and that adding items of only comments changes none of a
-  broken list's text or commas. Telling those items from elements is proved.
-- That paragraphs with `group(line())` between them wrap as one.
-- `spans_at`, and the shapes that combinators.stet builds. The laws hold of whatever those build,
-  but it's only tested that annotating or regrouping their arguments leaves the layout alone.
-- That another program can add the package, run the examples above and pass its own proofs.
+## What's only tested
+- The printer reads no further ahead than it must. On generated documents, it measures no text past
+  the first place that settles whether a group fits.
+- It's fast, and copes with very deep documents. Scripts print a million parts, comments or spaces
+  in many shapes. Another prints generated documents, without comments, at a width of 80 and with no
+  limit. Their time limits catch quadratic time but not a small slowdown.
+- In a document with comments, an annotation is only split into several spans as described above,
+  and those cover the right whitespace.
+- No space of the printer's ends a line, even in the documents that the law above leaves out.
+- Comments line up, and a wrapped one has all of its words, a marker on each line and as many words
+  as fit. The definitions say how they're built, but no law checks that.
+- Prose is split into words at each line end, and not at a no-break space.
+- The right items of a list get commas, and adding items of only comments changes none of a broken
+  list's text or commas. Telling those items from elements is proved.
+- Paragraphs with `group(line())` between them wrap as one.
+- `spans_at` finds the right spans, and `join`, `spread`, `fill`, `paragraph`, `hang`, `bracket` and
+  `comma_list` build the right documents. The laws hold of whatever those build, but it's only
+  tested that annotating or regrouping their arguments leaves the layout alone.
+- Another program can add the package, run the examples above and pass its own proofs.
 
 Text and spans are also compared with a separate, slow model on generated documents.
+
+## Where things are
+| Where | What's there |
+|-|-|
+| pretty.stet, combinators.stet, output.stet | All that you can call |
+| engine/ | The rest of the code that runs, with its own lemmas in engine/proofs/ |
+| definitions/ | What the layout has to be, stated plainly. None of it runs |
+| laws/ | The laws above, which proved.stet gathers. The lemmas behind them are in proofs/ |
+| tests/ | The tests, and their slow models |
+| test/ | Scripts that print very large documents, and that use the package from another program |
+
+`stet prove` checks the proofs, and `stet test --scripts` runs the tests and the scripts.
