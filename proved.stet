@@ -12,8 +12,7 @@ import ./definitions/placing {
 }
 import ./definitions/rules {
   Output, Page, columns_needed, extents_of, is_flat_at, layout_of, output_of, page_after, printed,
-  size_inside, size_of, starts_blank, text_of, text_output, text_width, token_width, tokens_of_text,
-  trimmed,
+  size_inside, size_of, starts_blank, text_of, text_width, token_width, tokens_of_text, trimmed,
 }
 import ./definitions/tokens {
   has_comment, is_break, lands_within, tokens_of, tokens_of_all, waits_after,

@@ -122,6 +122,7 @@ fn Lookahead.after_flat_group(edit self, group: Place, limit: Int) -> Place? {
       return if column <= limit { Place { at: at + 1, column } } else { none }
     }
 
+    // The rest of the group can only add to its width, so there's no need to read it all.
     proof flat_totals_grow(@queue.all, @queue.end, after, @queue.ruler)
     if group.column + (@queue.totals.flat - before.flat) > limit { return none }
     if not @read_token() { panic("a group has no end") }

@@ -64,6 +64,7 @@ pub fn Queue.new(root: Root<A>, take ruler: Ruler) -> Queue<A> {
   Queue { source: Placer.new(root), ruler, all: proof_only(placed(root.tokens())) }
 }
 
+// These claims repeat the queue's, which keeps the lookahead's proofs short enough for an importer.
 pub fn Queue.at(self, position: Int) -> read Entry<A> {
   claim @start <= position < @end
   claim result.item.measures(@all[position], @ruler)

@@ -41,7 +41,6 @@ pub fn SavedBounds.work_out<A: Owned>(edit self, at: Int, queue: Queue<A>) -> Bo
 
   while @searched_to - @known.size >= at {
     decreases @searched_to - @known.size
-    invariant if is_sound { @are_true_of(queue) }
 
     @known.push(@next_bounds(queue))
   }
