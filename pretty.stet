@@ -48,7 +48,7 @@ fn Doc.of_line(kind: Line) -> Doc<A> { Doc { root: Root.line(kind) } }
 pub fn empty<A: Owned>() -> Doc<A> {
   claim result.tokens().is_empty() and result.choice() is :nothing
 
-  concat<A>([])
+  Doc { root: Root.empty() }
 }
 
 // Prints `content` exactly as it is. A newline in it starts a line with no indentation, and breaks

@@ -14,6 +14,8 @@ pub type Root<A: Owned> { pub readonly tree: Frozen<Tree<A>>, pub readonly summa
 
 pub spec fn Root.tokens(self) -> [Token<A>] { tokens_of(@tree.value) }
 
+pub fn Root.empty() -> Root<A> { Root { tree: Frozen.of(:sequence([])), summary: Summary {} } }
+
 pub fn Root.text(content: Str) -> Root<A> {
   Root { tree: Frozen.of(:text(content)), summary: Summary { has_text: not content.is_empty() } }
 }
